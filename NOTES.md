@@ -1,0 +1,17 @@
+# Notes
+
+## Open questions about the spec
+The spec is a short brief, so these were decided here. The owner may want them otherwise.
+
+- **How are routes ranked?** A network's own block comes first. Then a customer's route beats a peer's, which beats a provider's. Then the shorter path wins, and then the neighbor with the lower number.
+- **What is a flap, and what does it cost?** Losing a neighbor's route costs 1000, and a change of its path costs 500. A route is muted above 2000 and reused below 750. The penalty halves every 15 minutes, and stops at 12000. These are the figures that routers commonly ship with, and a scenario can set each one.
+- **Which moment is explained?** The first one after the script at which no message is on its way, so that the mutes which the script caused still show. Options choose another.
+- **May customers form a ring, where each pays the next?** Yes. Routes still settle under this ranking, so it isn't refused.
+
+## Rules that must always hold
+1. Nobody carries traffic for free: a route learned from a peer or provider is offered only to customers.
+2. No route goes in a circle: a router rejects any path that already contains its own number.
+3. A muted route is never chosen until its penalty falls below the reuse threshold, and from then on it competes again.
+4. A router uses the best route that it may, and offers it to every neighbor that may have it.
+5. A failed route doesn't linger: once the messages have arrived, no route crosses a dropped session.
+6. The reason given for a route's win or loss is the true one.
