@@ -1,0 +1,200 @@
+// The rules that one router follows for one address block. A router knows only what its neighbors
+// have told it. It's given messages, and returns the messages to send.
+import ./policy { Merit, Role }
+import ./route { Number, Route }
+
+// The latest word from a neighbor. A rejected route is kept only so that it can be explained.
+pub type Heard = nothing | accepted(Route) | rejected(Route)
+
+pub data Neighbor {
+  number: Number,
+  role: Role,
+  heard: Heard = :nothing,
+  told: Route? = none,  // The route that this router has offered it, and not withdrawn.
+}
+
+// Here and below, a neighbor is named by its index in `Router.neighbors`.
+pub type Choice = own_block | via(Size) | no_route
+
+// An advertisement, which replaces any earlier one, or a withdrawal if there's no route.
+pub data Update { to: Size, route: Route? }
+
+pub type Router {
+  pub readonly number: Number,
+  pub readonly owns_block: Bool,
+  pub readonly neighbors: List<Neighbor> = [],
+}
+  // **No circles.** A router never holds a usable path that contains its own number.
+  claim every neighbor in @neighbors {
+    if neighbor.heard is :accepted(route) { not route.hops.has(@number) }
+  }
+
+pub fn Router.new(number: Number, owns_block: Bool) -> Router { Router { number, owns_block } }
+
+// Returns the new neighbor's index.
+pub fn Router.add_neighbor(edit self, number: Number, role: Role) -> Size {
+  @neighbors.push(Neighbor { number, role })
+  @neighbors.size - 1
+}
+
+// Takes in a neighbor's advertisement or withdrawal. Even a rejected path replaces the neighbor's
+// earlier one, since the neighbor no longer uses that.
+pub fn Router.receive(edit self, from: Size, route: Route?) {
+  claim match route {
+    none => @neighbors[from].heard is :nothing
+    some(path) if path.hops.has(@number) => @neighbors[from].heard == :rejected(path)
+    some(path) => @neighbors[from].heard == :accepted(path)
+  }
+
+  @neighbors[from].heard = match route {
+    none => :nothing
+    some(path) if path.visits(@number) => :rejected(path)
+    some(path) => :accepted(path)
+  }
+}
+
+// Returns none if this neighbor has no route that may be chosen.
+fn Neighbor.merit(self) -> Merit? {
+  :accepted(route) = @heard else return none
+  Merit { role: @role, length: route.hops.size, neighbor: @number }
+}
+
+spec fn is_usable(neighbor: Neighbor) -> Bool { neighbor.heard is :accepted(_) }
+
+// Whether both have sent an acceptable route, and a's is the better.
+spec fn outranks(a: Neighbor, b: Neighbor) -> Bool {
+  a.heard is :accepted(a_route)
+    and b.heard is :accepted(b_route)
+    and policy.is_better(
+      Merit { role: a.role, length: a_route.hops.size, neighbor: a.number },
+      Merit { role: b.role, length: b_route.hops.size, neighbor: b.number },
+    )
+}
+
+pub fn Router.choose(self) -> Choice {
+  // **The best route.** A router has a route whenever one is usable, and none is better.
+  claim (result is :own_block) == @owns_block
+  claim if result is :no_route {
+    every neighbor in @neighbors { not is_usable(neighbor) }
+  }
+
+  claim if result is :via(chosen) { chosen < @neighbors.size and is_usable(@neighbors[chosen]) }
+  claim if result is :via(chosen) {
+    every rival in @neighbors {
+      not (is_usable(rival) and outranks(rival, @neighbors[chosen]))
+    }
+  }
+
+  if @owns_block { return :own_block }
+  var best: (Size, Merit)? = none
+  for index, neighbor in @neighbors {
+    invariant if best is some((at, leader)) { at < index and @neighbors[at].merit() == leader }
+    invariant every rival in @neighbors[..index] {
+      if rival.merit() is some(merit) {
+        best is some((_, leader)) and not policy.is_better(merit, leader)
+      }
+    }
+
+    merit = neighbor.merit() else continue
+    if best is some((_, leader)) and not policy.beats(merit, leader) { continue }
+    best = (index, merit)
+  }
+
+  if best is some((index, _)) { :via(index) } else { :no_route }
+}
+
+// The whole path of a choice, beginning with this router.
+pub fn Router.route_for(self, choice: Choice) -> Route? {
+  match choice {
+    :own_block => Route.owned_by(@number)
+    :via(index) => {
+      :accepted(route) = @neighbors[index].heard else panic("only an accepted route is chosen")
+      route.through(@number)
+    }
+    :no_route => none
+  }
+}
+
+pub fn Router.may_offer(self, choice: Choice, to: Role) -> Bool {
+  match choice {
+    :own_block => true
+    :via(index) => policy.may_offer(@neighbors[index].role, to)
+    :no_route => false
+  }
+}
+
+// Whether `offer` is exactly what a neighbor in this role should have from the router.
+spec fn is_right_offer(router: Router, choice: Choice, to: Role, offer: Route?) -> Bool {
+  match choice {
+    :own_block => offer is some(route) and route.hops.value == [router.number]
+    :via(index) => {
+      source = router.neighbors.get(index) else return false
+      if source.role is not :customer and to is not :customer { return offer is none }
+      offer is some(route)
+        and source.heard is :accepted(learned)
+        and route.hops.value == [router.number] + learned.hops.value
+    }
+    :no_route => offer is none
+  }
+}
+
+// The updates that bring every neighbor up to date with the router's choice.
+fn Router.pending_updates(self) -> List<Update> {
+  claim every update in result {
+    update.to < @neighbors.size
+      and is_right_offer(self, @choose(), @neighbors[update.to].role, update.route)
+  }
+
+  claim every index, neighbor in @neighbors {
+    is_right_offer(self, @choose(), neighbor.role, neighbor.told)
+      or any update in result { update.to == index }
+  }
+
+  choice = @choose()
+  route = @route_for(choice)
+  var updates = List<Update>()
+  for to, neighbor in @neighbors {
+    offer = if @may_offer(choice, neighbor.role) { route } else { none }
+    if offer != neighbor.told { updates.push(Update { to, route: offer }) }
+  }
+
+  updates
+}
+
+// Chooses a route, and returns the updates to send. A neighbor whose offer hasn't changed gets
+// none.
+pub fn Router.announce(edit self) -> List<Update> {
+  // Each update is the chosen path with this router in front, or a withdrawal where that may not
+  // go.
+  claim every update in result {
+    update.to < @neighbors.size
+      and is_right_offer(
+        old self,
+        (old self).choose(),
+        (old @neighbors)[update.to].role,
+        update.route,
+      )
+  }
+
+  // Nobody is left with an offer that's out of date.
+  claim every index, neighbor in old @neighbors {
+    is_right_offer(old self, (old self).choose(), neighbor.role, neighbor.told)
+      or any update in result { update.to == index }
+  }
+
+  // **Nobody carries traffic for free.** A route that goes to a peer or a provider is the router's
+  // own, or has a customer as its next hop.
+  claim every update in result {
+    if update.route is some(route) and (old @neighbors)[update.to].role is not :customer {
+      route.hops.value == [@number] or any source in old @neighbors {
+        source.role is :customer
+          and source.heard is :accepted(learned)
+          and route.hops.value == [@number] + learned.hops.value
+      }
+    }
+  }
+
+  updates = @pending_updates()
+  for update in updates { @neighbors[update.to].told = update.route }
+  updates
+}

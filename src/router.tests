@@ -1,0 +1,56 @@
+const customer: Size = 0
+const peer: Size = 1
+const provider: Size = 2
+
+// Router 1, with customer 10, peer 20 and provider 30.
+fn sample_router(owns_block: Bool = false) -> Router {
+  var router = Router.new(1, owns_block)
+  _ = router.add_neighbor(10, :customer)
+  _ = router.add_neighbor(20, :peer)
+  _ = router.add_neighbor(30, :provider)
+  router
+}
+
+fn path(hops: [Number]) -> Route {
+  var route = Route.owned_by(hops[hops.size - 1])
+  for hop in reverse hops[..hops.size - 1] { route = route.through(hop) }
+  route
+}
+
+fn offer(to: Size, hops: [Number]) -> Update { Update { to, route: path(hops) } }
+fn withdrawal(to: Size) -> Update { Update { to, route: none } }
+
+test "an owner offers its block to everyone, once, and prefers it to any route" {
+  var router = sample_router(owns_block: true)
+  expect router.announce() == [offer(customer, [1]), offer(peer, [1]), offer(provider, [1])]
+  router.receive(customer, path([10]))
+  expect router.choose() == :own_block
+  expect router.announce().is_empty()
+}
+
+test "a peer's or provider's route is offered only to the customer" {
+  var router = sample_router()
+  router.receive(provider, path([30, 9]))
+  expect router.announce() == [offer(customer, [1, 30, 9])]
+  router.receive(peer, path([20, 8, 9]))
+  expect router.announce() == [offer(customer, [1, 20, 8, 9])]
+}
+
+test "falling back from a customer's route withdraws it from the peer and the provider" {
+  var router = sample_router()
+  router.receive(peer, path([20]))
+  router.receive(customer, path([10, 9]))
+  expect router.announce()
+    == [offer(customer, [1, 10, 9]), offer(peer, [1, 10, 9]), offer(provider, [1, 10, 9])]
+
+  router.receive(customer, none)
+  expect router.announce() == [offer(customer, [1, 20]), withdrawal(peer), withdrawal(provider)]
+}
+
+test "a path with the router's own number is rejected, and replaces the earlier one" {
+  var router = sample_router()
+  router.receive(provider, path([30, 9]))
+  expect router.choose() == :via(provider)
+  router.receive(provider, path([30, 1, 9]))
+  expect router.choose() == :no_route
+}
