@@ -1,0 +1,50 @@
+const two_networks: Str = "network 1 ash\nnetwork 2\n"
+
+// Returns the complaint about the last of these lines, which follow `two_networks`.
+fn complaint(lines: Str) -> Text {
+  text = "{two_networks}{lines}"
+  _ = parse(text) catch e {
+    expect e.number == text.lines().size
+    return e.message
+  }
+
+  "none"
+}
+
+test "networks are named or numbered, and comments and blank lines are skipped" {
+  scenario = parse("\u{feff}{two_networks}\r\n# a comment\n\tcustomer  1 of 2 # another\r\n")
+  expect scenario.networks == [Network { number: 1, name: "ash" }, Network { number: 2, name: "2" }]
+  expect scenario.find("ash") == NetworkId(0) and scenario.find("1") == NetworkId(0)
+  expect scenario.find("elm") is none and scenario.find("3") is none
+  expect scenario.sessions
+    == [Session { first: NetworkId(0), second: NetworkId(1), role: :customer }]
+}
+
+test "a block may have several owners, however it's spelled" {
+  scenario = parse("{two_networks}block 2001:db8::/32 at ash\nblock 2001:DB8:0::/32 at 2")
+  expect scenario.owners.values().map(owners => owners.size) == [2]
+}
+
+test "a wrong network is refused" {
+  expect complaint("network 4294967295") == "none"
+  expect complaint("network 4294967296") == "`4294967296` isn't a number from 0 to 4294967295"
+  expect complaint("network -1") == "`-1` isn't a number from 0 to 4294967295"
+  expect complaint("network 02 elm") == "there's already a network 2"
+  expect complaint("network 3 ash") == "there's already a network ash"
+  expect complaint(each("network 3 4", "network 3 a\u{1b}b"))
+    == "a name has to be printable, and can't be just digits"
+}
+
+test "a wrong block or relationship is refused" {
+  expect complaint("block 10.0.0.1/8 at ash")
+    == "`10.0.0.1/8` isn't a block's first address and length, such as 192.0.2.0/24"
+  expect complaint("block 10.0.0.0/8 at elm") == "no network elm is listed above this line"
+  expect complaint("block 10.0.0.0/8 at ash\nblock 10.0.0.0/8 at 1") == "1 already has 10.0.0.0/8"
+  expect complaint("peer ash with 1") == "ash can't be its own peer"
+  expect complaint("peer ash with 2\ncustomer 2 of ash") == "2 and ash already have a relationship"
+}
+
+test "a line of the wrong shape is shown the right one" {
+  expect complaint("customer ash 2") == "expected `customer NETWORK of NETWORK`"
+  expect complaint("provider ash of 2").starts_with("expected a line that begins with network")
+}
