@@ -1,0 +1,29 @@
+// Words for the state that a simulation ended in.
+import unicode
+import ./route { Number }
+import ./scenario { NetworkId, Scenario }
+import ./simulation { Simulation }
+
+// A row for each of these networks, with the route that it uses.
+pub fn route_table(scenario: Scenario, simulation: Simulation, networks: [NetworkId]) -> Text {
+  var rows = List<List<Text>>()
+  for network in networks {
+    router = simulation.router(network)
+    choice = router.choose()
+    source = match choice {
+      :own_block => "own block"
+      :via(index) => "via {router.neighbors[index].role.name}"
+      :no_route => "no route"
+    }
+
+    var row: List<Text> = [scenario.networks[network].name, source]
+    if router.route_for(choice) is some(route) { row.push(path_text(scenario, route.hops)) }
+    rows.push(row)
+  }
+
+  unicode.format_table(rows, [])
+}
+
+fn path_text(scenario: Scenario, hops: [Number]) -> Text {
+  hops.map(hop => scenario.name_of(hop)).join(" > ")
+}
