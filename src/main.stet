@@ -17,10 +17,14 @@ type Command =
 data Options {
   network: Text?,    // report only on this network
   block: addr.Net?,  // report only on this address block
+  at: Duration?,     // stop at this time, such as 90s
 }
 
 Command is cli.Cli
-Options is cli.Cli { network as "-n --network NAME", block as "-b --block PREFIX" }
+
+Options is cli.Cli {
+  network as "-n --network NAME", block as "-b --block PREFIX", at as "--at TIME"
+}
 
 type Failure = bad_input(Text) | lost_output(Text)
 
@@ -42,12 +46,18 @@ fn selected_blocks(listed: Scenario, options: Options) -> List<addr.Net> {
   [block]
 }
 
+fn selected_stop(options: Options) -> simulation.Stop {
+  moment = options.at else return :when_quiet
+  :at(clock.from_duration(moment) else fail Failure.bad_input("--at needs {clock.expected}"))
+}
+
 fn run(command: Command) {
   :show(file, options) = command
+  stop = selected_stop(options)
   listed = read_scenario(file)
   networks = selected_networks(listed, options)
   for index, block in selected_blocks(listed, options) {
-    outcome = simulation.run(listed, block) catch _ {
+    outcome = simulation.run(listed, block, stop) catch _ {
       fail Failure.bad_input("{block} needs more time than the clock's 35,000 years")
     }
 

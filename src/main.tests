@@ -46,6 +46,15 @@ test "a report can be narrowed to a network and a block" with scenarios {
   })
 }
 
+test "--at shows a route that's about to be replaced" with scenarios {
+  with_tool(() => {
+    expect run_command("show policy.txt -n atlas -b 192.0.2.0/24 --at 29ms")
+      == printed("192.0.2.0/24 at 29ms\n\natlas  via peer  atlas > farm")
+    expect run_command("show policy.txt --at 1us")
+      == refused("--at needs a time in whole milliseconds, such as 250ms, 90s or 1h30m")
+  })
+}
+
 test "wrong input is refused with 2" with scenarios {
   with_tool(() => {
     expect run_command("show x") == refused("\"x\": no such file or folder")

@@ -9,8 +9,9 @@ pub type Heard = nothing | accepted(Route) | rejected(Route)
 pub data Neighbor {
   number: Number,
   role: Role,
+  is_up: Bool = true,  // whether the session with it is up
   heard: Heard = :nothing,
-  told: Route? = none,  // The route that this router has offered it, and not withdrawn.
+  told: Route? = none,  // the route that this router has offered it, and not withdrawn
 }
 
 // Here and below, a neighbor is named by its index in `Router.neighbors`.
@@ -29,6 +30,9 @@ pub type Router {
     if neighbor.heard is :accepted(route) { not route.hops.has(@number) }
   }
 
+  // Nothing that was learned over a session outlasts it.
+  claim every neighbor in @neighbors { neighbor.is_up or neighbor.heard is :nothing }
+
 pub fn Router.new(number: Number, owns_block: Bool) -> Router { Router { number, owns_block } }
 
 // Returns the new neighbor's index.
@@ -40,6 +44,7 @@ pub fn Router.add_neighbor(edit self, number: Number, role: Role) -> Size {
 // Takes in a neighbor's advertisement or withdrawal. Even a rejected path replaces the neighbor's
 // earlier one, since the neighbor no longer uses that.
 pub fn Router.receive(edit self, from: Size, route: Route?) {
+  require @neighbors[from].is_up
   claim match route {
     none => @neighbors[from].heard is :nothing
     some(path) if path.hops.has(@number) => @neighbors[from].heard == :rejected(path)
@@ -52,6 +57,18 @@ pub fn Router.receive(edit self, from: Size, route: Route?) {
     some(path) => :accepted(path)
   }
 }
+
+// Both ends of a dropped session forget what they told each other.
+pub fn Router.drop_session(edit self, index: Size) {
+  claim not @neighbors[index].is_up and @neighbors[index].told is none
+
+  edit neighbor = @neighbors[index]
+  neighbor.heard = :nothing
+  neighbor.told = none
+  neighbor.is_up = false
+}
+
+pub fn Router.restore_session(edit self, index: Size) { @neighbors[index].is_up = true }
 
 // Returns none if this neighbor has no route that may be chosen.
 fn Neighbor.merit(self) -> Merit? {
@@ -115,21 +132,22 @@ pub fn Router.route_for(self, choice: Choice) -> Route? {
   }
 }
 
-pub fn Router.may_offer(self, choice: Choice, to: Role) -> Bool {
-  match choice {
+fn Router.may_offer(self, choice: Choice, to: Neighbor) -> Bool {
+  to.is_up and match choice {
     :own_block => true
-    :via(index) => policy.may_offer(@neighbors[index].role, to)
+    :via(index) => policy.may_offer(@neighbors[index].role, to.role)
     :no_route => false
   }
 }
 
-// Whether `offer` is exactly what a neighbor in this role should have from the router.
-spec fn is_right_offer(router: Router, choice: Choice, to: Role, offer: Route?) -> Bool {
-  match choice {
+// Whether `offer` is exactly what this neighbor should have from the router.
+spec fn is_right_offer(router: Router, to: Neighbor, offer: Route?) -> Bool {
+  if not to.is_up { return offer is none }
+  match router.choose() {
     :own_block => offer is some(route) and route.hops.value == [router.number]
     :via(index) => {
       source = router.neighbors.get(index) else return false
-      if source.role is not :customer and to is not :customer { return offer is none }
+      if source.role is not :customer and to.role is not :customer { return offer is none }
       offer is some(route)
         and source.heard is :accepted(learned)
         and route.hops.value == [router.number] + learned.hops.value
@@ -138,48 +156,37 @@ spec fn is_right_offer(router: Router, choice: Choice, to: Role, offer: Route?) 
   }
 }
 
-// The updates that bring every neighbor up to date with the router's choice.
 fn Router.pending_updates(self) -> List<Update> {
   claim every update in result {
-    update.to < @neighbors.size
-      and is_right_offer(self, @choose(), @neighbors[update.to].role, update.route)
+    update.to < @neighbors.size and is_right_offer(self, @neighbors[update.to], update.route)
   }
 
   claim every index, neighbor in @neighbors {
-    is_right_offer(self, @choose(), neighbor.role, neighbor.told)
-      or any update in result { update.to == index }
+    is_right_offer(self, neighbor, neighbor.told) or any update in result { update.to == index }
   }
 
   choice = @choose()
   route = @route_for(choice)
   var updates = List<Update>()
   for to, neighbor in @neighbors {
-    offer = if @may_offer(choice, neighbor.role) { route } else { none }
+    offer = if @may_offer(choice, neighbor) { route } else { none }
     if offer != neighbor.told { updates.push(Update { to, route: offer }) }
   }
 
   updates
 }
 
-// Chooses a route, and returns the updates to send. A neighbor whose offer hasn't changed gets
-// none.
+// Chooses a route, and returns an update for each neighbor whose offer has changed.
 pub fn Router.announce(edit self) -> List<Update> {
-  // Each update is the chosen path with this router in front, or a withdrawal where that may not
-  // go.
+  // Each update is the chosen path with this router in front, or else a withdrawal.
   claim every update in result {
     update.to < @neighbors.size
-      and is_right_offer(
-        old self,
-        (old self).choose(),
-        (old @neighbors)[update.to].role,
-        update.route,
-      )
+      and is_right_offer(old self, (old @neighbors)[update.to], update.route)
   }
 
   // Nobody is left with an offer that's out of date.
   claim every index, neighbor in old @neighbors {
-    is_right_offer(old self, (old self).choose(), neighbor.role, neighbor.told)
-      or any update in result { update.to == index }
+    is_right_offer(old self, neighbor, neighbor.told) or any update in result { update.to == index }
   }
 
   // **Nobody carries traffic for free.** A route that goes to a peer or a provider is the router's

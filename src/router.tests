@@ -54,3 +54,18 @@ test "a path with the router's own number is rejected, and replaces the earlier 
   router.receive(provider, path([30, 1, 9]))
   expect router.choose() == :no_route
 }
+
+test "a dropped session loses its route, and a restored one is told the router's again" {
+  var router = sample_router()
+  router.receive(peer, path([20]))
+  _ = router.announce()
+  router.drop_session(customer)
+  expect router.announce().is_empty()
+  router.restore_session(customer)
+  expect router.announce() == [offer(customer, [1, 20])]
+
+  router.drop_session(peer)
+  expect router.announce() == [withdrawal(customer)]
+  router.restore_session(peer)
+  expect router.choose() == :no_route
+}

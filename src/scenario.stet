@@ -1,5 +1,7 @@
-// What the operator lists: the networks, their address blocks and their business relationships.
+// What the operator lists: the networks, their address blocks and business relationships, and a
+// script of what happens to their sessions.
 import addr
+import ./clock { Millis }
 import ./policy { Role }
 import ./route { Number }
 
@@ -11,10 +13,14 @@ pub data Network { number: Number, name: Text }
 // `role` is what the first network is to the second.
 pub data Session { first: NetworkId, second: NetworkId, role: Role }
 
+pub type Change = drop | restore | delay(Millis)
+pub data Step { time: Millis, session: SessionId, change: Change }
+
 pub type Scenario {
   pub readonly networks: List<Network> = [],
   pub readonly sessions: List<Session> = [],
   pub readonly owners: Map<addr.Net, Set<NetworkId>> = Map(),  // in the order of the blocks' lines
+  pub readonly script: List<Step> = [],  // in the order of its lines, whatever their times
   by_number: Map<Number, NetworkId> = Map(),
   by_name: Map<Text, NetworkId> = Map(),
   by_ends: Map<(NetworkId, NetworkId), SessionId> = Map(),
@@ -53,6 +59,10 @@ fn Scenario.add(edit self, words: [Str]) {
     ["block", prefix, "at", owner] => @add_block(prefix, owner)
     ["customer", customer, "of", provider] => @add_session(customer, provider, :customer)
     ["peer", first, "with", second] => @add_session(first, second, :peer)
+    ["at", time, "drop", first, second] => @add_step(time, first, second, :drop)
+    ["at", time, "restore", first, second] => @add_step(time, first, second, :restore)
+    ["at", time, "delay", first, second, delay] =>
+      @add_step(time, first, second, :delay(parse_time(delay)))
     [keyword, ..] => fail Mistake { message: "expected {expected_form(keyword)}" }
   }
 }
@@ -62,7 +72,8 @@ table expected_form(keyword: Str) -> Str {
   "block"    => "`block PREFIX at NETWORK`"
   "customer" => "`customer NETWORK of NETWORK`"
   "peer"     => "`peer NETWORK with NETWORK`"
-  else       => "a line that begins with network, block, customer or peer"
+  "at"       => "`at TIME drop A B`, `at TIME restore A B` or `at TIME delay A B TIME`"
+  else       => "a line that begins with network, block, customer, peer or at"
 }
 
 fn Scenario.add_network(edit self, digits: Str, given_name: Str?) {
@@ -112,6 +123,14 @@ fn Scenario.add_session(edit self, first_name: Str, second_name: Str, role: Role
   @sessions.push(Session { first, second, role })
 }
 
+fn Scenario.add_step(edit self, time: Str, first: Str, second: Str, change: Change) {
+  session = @by_ends.get(in_order(@listed(first), @listed(second))) else fail Mistake {
+    message: "no relationship between {first} and {second} is listed above this line",
+  }
+
+  @script.push(Step { time: parse_time(time), session, change })
+}
+
 fn Scenario.listed(self, word: Str) -> NetworkId {
   @find(word) else fail Mistake { message: "no network {word} is listed above this line" }
 }
@@ -121,6 +140,10 @@ fn in_order(a: NetworkId, b: NetworkId) -> (NetworkId, NetworkId) {
 }
 
 fn parse_number(word: Str) -> Number? { Number.of(try word.to_u64()) }
+
+fn parse_time(word: Str) -> Millis {
+  clock.parse(word) else fail Mistake { message: "`{word}` isn't {clock.expected}" }
+}
 
 // A name of digits could be taken for another network's number.
 fn is_name(word: Str) -> Bool {

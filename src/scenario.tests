@@ -48,3 +48,16 @@ test "a line of the wrong shape is shown the right one" {
   expect complaint("customer ash 2") == "expected `customer NETWORK of NETWORK`"
   expect complaint("provider ash of 2").starts_with("expected a line that begins with network")
 }
+
+test "a step names a session by its ends, in either order" {
+  scenario = parse("{two_networks}peer ash with 2\nat 1m drop 2 ash\nat 0s delay ash 2 1.5s")
+  expect scenario.script == [
+    Step { time: 60_000, session: SessionId(0), change: :drop },
+    Step { time: 0, session: SessionId(0), change: :delay(1500) },
+  ]
+
+  expect complaint("at 1s drop ash 2")
+    == "no relationship between ash and 2 is listed above this line"
+  expect complaint("peer ash with 2\nat 5 restore ash 2")
+    == "`5` isn't a time in whole milliseconds, such as 250ms, 90s or 1h30m"
+}

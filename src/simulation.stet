@@ -5,9 +5,12 @@ import ./clock { Millis }
 import ./policy
 import ./route { Route }
 import ./router { Router, Update }
-import ./scenario { NetworkId, Scenario, SessionId }
+import ./scenario { NetworkId, Scenario, SessionId, Step }
 
 const default_delay: Millis = 10
+
+// When a simulation stops. It's quiet once the script is over and no message is on its way.
+pub type Stop = when_quiet | at(Millis)
 
 // One end of a session: a network, and the index that its router has for the other one.
 pub data End { network: NetworkId, neighbor: Size }
@@ -22,9 +25,10 @@ type Node { router: Router, links: List<Link> = [] }
 
 type Wire { ends: [End; 2], delay: Millis = default_delay }
 
-type Action = deliver(End)
+type Action = perform(Step) | deliver(End)
 type Event { time: Millis, serial: Int, action: Action }
 
+// The script is scheduled first, so its steps come before the messages of the same moment.
 fn is_earlier(a: Event, b: Event) -> Bool { (a.time, a.serial) < (b.time, b.serial) }
 
 pub type Simulation {
@@ -33,19 +37,20 @@ pub type Simulation {
   wires: SideTable<SessionId, Wire> = SideTable.new(),
   agenda: Heap<Event> = Heap(),
   scheduled_count: Int = 0,
-  pub readonly in_flight: Size = 0,
+  steps_left: Size,
+  in_flight: Size = 0,
   undecided: Set<NetworkId>,  // the routers that have had news at this moment
 }
 
-pub fn run(scenario: Scenario, block: addr.Net) -> Simulation {
+pub fn run(scenario: Scenario, block: addr.Net, stop: Stop) -> Simulation {
   var simulation = Simulation.new(scenario, block)
   simulation.play_moment()
-  while simulation.in_flight > 0 {
-    next = simulation.agenda.peek() else panic("each message has an event")
-    simulation.now = next.time
+  while simulation.next_moment(stop) is some(moment) {
+    simulation.now = moment
     simulation.play_moment()
   }
 
+  if stop is :at(moment) { simulation.now = moment }
   simulation
 }
 
@@ -58,7 +63,8 @@ fn Simulation.new(scenario: Scenario, block: addr.Net) -> Simulation {
     nodes.push(Node { router: Router.new(network.number, owners.has(id)) })
   }
 
-  var simulation = Simulation { nodes, undecided: owners }
+  var simulation = Simulation { nodes, steps_left: scenario.script.size, undecided: owners }
+  for step in scenario.script { simulation.schedule(step.time, :perform(step)) }
   for id: SessionId, session in scenario.sessions {
     first = simulation.introduce(session.first, session.second, policy.opposite(session.role))
     second = simulation.introduce(session.second, session.first, session.role)
@@ -75,11 +81,22 @@ fn Simulation.introduce(edit self, network: NetworkId, other: NetworkId, role: p
   End { network, neighbor: @nodes[network].router.add_neighbor(number, role) }
 }
 
+fn Simulation.next_moment(self, stop: Stop) -> Millis? {
+  next = (try @agenda.peek()).time
+  is_over = match stop {
+    :when_quiet => @steps_left == 0 and @in_flight == 0
+    :at(moment) => next > moment
+  }
+
+  if is_over { none } else { next }
+}
+
 // A router hears all of a moment's news before it decides. If it answered each message, the number
 // of messages could double at every level of providers.
 fn Simulation.play_moment(edit self) {
   while @take_due_action() is some(action) {
     match action {
+      :perform(step) => @perform(step)
       :deliver(end) => @deliver(end)
     }
   }
@@ -99,19 +116,48 @@ fn Simulation.take_due_action(edit self) -> Action? {
   (try @agenda.pop(is_earlier)).action
 }
 
+fn Simulation.link(self, end: End) -> edit Link { @nodes[end.network].links[end.neighbor] }
+
+fn Simulation.perform(edit self, step: Step) {
+  @steps_left -= 1
+  ends = @wires[step.session].ends
+  match step.change {
+    :drop => for end in ends { @drop_session(end) }
+    :restore => for end in ends { @restore_session(end) }
+    :delay(delay) => @wires[step.session].delay = delay
+  }
+}
+
+fn Simulation.drop_session(edit self, end: End) {
+  @in_flight -= @link(end).inbox.size
+  @link(end).inbox.clear()
+  @nodes[end.network].router.drop_session(end.neighbor)
+  _ = @undecided.add(end.network)
+}
+
+fn Simulation.restore_session(edit self, end: End) {
+  @nodes[end.network].router.restore_session(end.neighbor)
+  _ = @undecided.add(end.network)
+}
+
 fn Simulation.send(edit self, from: NetworkId, update: Update) {
-  link = @nodes[from].links[update.to]
+  link = @link(End { network: from, neighbor: update.to })
   end = link.far_end
-  arrives = clock.after(@now, @wires[link.session].delay)
-  @nodes[end.network].links[end.neighbor].inbox.push_back(Message { arrives, route: update.route })
+  var arrives = clock.after(@now, @wires[link.session].delay)
+
+  // If a message overtook a slower one, the receiver would be left with the older news.
+  if @link(end).inbox.last() is some(ahead) { arrives = max(arrives, ahead.arrives) }
+  @link(end).inbox.push_back(Message { arrives, route: update.route })
   @in_flight += 1
   @schedule(arrives, :deliver(end))
 }
 
+// A message's event stays on the agenda if its session drops, so there may be nothing to deliver.
 fn Simulation.deliver(edit self, end: End) {
-  edit node = @nodes[end.network]
-  message = node.links[end.neighbor].inbox.pop_front() else panic("each event has a message")
-  node.router.receive(end.neighbor, message.route)
+  message = @link(end).inbox.first() else return
+  if message.arrives > @now { return }
+  @nodes[end.network].router.receive(end.neighbor, message.route)
+  @link(end).inbox.pop_front()
   @in_flight -= 1
   _ = @undecided.add(end.network)
 }

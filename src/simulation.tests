@@ -1,8 +1,8 @@
 import random
 import ./worlds
 
-fn simulate_text(text: Str) -> Simulation {
-  run(scenario.parse(text), addr.parse_net(worlds.block) else panic("it's a block"))
+fn simulate_text(text: Str, stop: Stop = :when_quiet) -> Simulation {
+  run(scenario.parse(text), addr.parse_net(worlds.block) else panic("it's a block"), stop)
 }
 
 // The path of each network that has one.
@@ -33,4 +33,60 @@ test "routes settle where the model says" (seed: u64) {
   var rng = random.new(seed)
   world = worlds.random_world(edit rng)
   expect simulate_text(world.text()).paths() == world.settled_paths()
+}
+
+test "after any drops and delays, routes settle as if the lost sessions had never been" (
+  seed: u64,
+) {
+  var rng = random.new(seed)
+  world = worlds.random_world(edit rng)
+  script = world.random_script(edit rng)
+  expect simulate_text(world.text() + script.text).paths() == script.world.settled_paths()
+}
+
+test "at no moment does a path go unpaid or use a session that was never listed" (seed: u64) {
+  var rng = random.new(seed)
+  world = worlds.random_world(edit rng)
+  script = world.random_script(edit rng)
+  for _, path in simulate_text(world.text() + script.text, :at(rng.below(script.end + 50)))
+      .paths() {
+    expect world.pays_its_way(path) and world.owners.has(path[path.size - 1])
+    for i in 1..path.size { expect world.neighbors(path[i]).has(path[i - 1]) }
+  }
+}
+
+// 1 has the block and pays 2, which pays 3.
+const chain: Str = """
+  network 1
+  network 2
+  network 3
+  block 192.0.2.0/24 at 1
+  customer 1 of 2
+  customer 2 of 3
+
+  """
+
+fn has_route(script: Str, network: u32, moment: Millis) -> Bool {
+  simulate_text("{chain}{script}", :at(moment)).paths().has(network)
+}
+
+test "a delayed withdrawal leaves a stale route until it arrives" {
+  script = "at 1s drop 1 2\nat 500ms delay 2 3 5s"
+  expect has_route(script, 2, 999) and not has_route(script, 2, 1000)
+  expect has_route(script, 3, 5999) and not has_route(script, 3, 6000)
+}
+
+test "a fast withdrawal doesn't overtake a slow advertisement" {
+  script = "at 0s delay 2 3 5s\nat 1s delay 2 3 1ms\nat 2s drop 1 2"
+  expect not has_route(script, 3, each(2001, 5010, 9999))
+}
+
+test "a message is lost with its session, even if that's restored before it was due" {
+  script = "at 0s delay 1 2 5s\nat 1s drop 1 2\nat 2s restore 1 2"
+  expect not has_route(script, 2, 6999) and has_route(script, 2, 7000)
+  expect simulate_text("{chain}at 0s delay 1 2 5s\nat 1s drop 1 2").now == 1000
+}
+
+test "a message that would arrive after the clock's end is a failure" {
+  expect simulate_text("{chain}at 0s delay 1 2 30000y") fails clock.OutOfTime {}
 }

@@ -41,6 +41,32 @@ pub fn World.text(self) -> Text {
   text
 }
 
+// `world` is what's left when the script is over, and `end` is the time of its last step.
+pub data Script { text: Text, world: World, end: Int }
+
+// Steps come about as often as messages arrive, so they often meet some on their way.
+pub fn World.random_script(self, edit rng: random.Rng) -> Script {
+  var text = "", time = 0, is_up = List.filled(@ties.size, true)
+  for _ in 0..if @ties.is_empty() { 0 } else { rng.below(30) } {
+    time += 5 * rng.below(5)
+    at = rng.below(@ties.size)
+    ends = "{@ties[at].a} {@ties[at].b}"
+    if rng.chance(0.3) {
+      text.add("at {time}ms delay {ends} {5 * rng.below(20)}ms\n")
+    } else {
+      is_up[at] = rng.chance(0.6)
+      text.add("at {time}ms {if is_up[at] { "restore" } else { "drop" }} {ends}\n")
+    }
+  }
+
+  var ties = List<Tie>()
+  for at, tie in @ties {
+    if is_up[at] { ties.push(tie) }
+  }
+
+  Script { text, world: World { ..self, ties }, end: time }
+}
+
 pub fn World.pays(self, customer: u32, provider: u32) -> Bool {
   @ties.has(Tie { a: customer, b: provider, are_peers: false })
 }
