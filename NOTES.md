@@ -15,3 +15,13 @@ The spec is a short brief, so these were decided here. The owner may want them o
 4. A router uses the best route that it may, and offers it to every neighbor that may have it.
 5. A failed route doesn't linger: once the messages have arrived, no route crosses a dropped session.
 6. The reason given for a route's win or loss is the true one.
+
+## Other rules that a user would notice
+- A router hears everything that reaches it at one moment before it decides. Within a moment, mutes end first, then the script's steps run in the order of their lines, and then messages arrive.
+- A router offers its route back to the neighbor that it came from, where the policy allows, and that neighbor rejects it.
+- A rejected path replaces the neighbor's earlier route, and so counts as losing it. So does a dropped session. A route's first appearance and its return cost nothing.
+- A penalty belongs to a router, a neighbor and a block. It outlasts the session, and is rounded down to a millionth of a point.
+- A stable route can be muted because a better one flaps, since its advertiser keeps switching between the two.
+- Dropping a session that's down, or restoring one that's up, does nothing.
+- Blocks don't affect each other, even if they overlap. Each is simulated and reported alone, with its own stopping time.
+- The clock counts whole milliseconds, and ends after about 35,000 years. A run that needs more is an error.

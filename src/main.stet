@@ -18,7 +18,8 @@ data Options {
   network: Text?,    // report only on this network
   block: addr.Net?,  // report only on this address block
   at: Duration?,     // stop at this time, such as 90s
-}
+  settled: Bool,     // go on until every mute has ended
+} where not (settled and at is not none), "give --at or --settled, but not both"
 
 Command is cli.Cli
 
@@ -47,6 +48,7 @@ fn selected_blocks(listed: Scenario, options: Options) -> List<addr.Net> {
 }
 
 fn selected_stop(options: Options) -> simulation.Stop {
+  if options.settled { return :when_settled }
   moment = options.at else return :when_quiet
   :at(clock.from_duration(moment) else fail Failure.bad_input("--at needs {clock.expected}"))
 }

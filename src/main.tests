@@ -2,9 +2,11 @@
 import server/scenarios { CommandResult, run_command, start_command }
 
 const policy_example: [u8] = embed "../examples/policy.txt"
+const flapping_example: [u8] = embed "../examples/flapping.txt"
 
 fn with_tool(scene: fn()) {
-  scenarios.run(main, autostart: false, files: [("policy.txt", policy_example.utf8_lossy())], scene)
+  files = [("policy.txt", policy_example), ("flapping.txt", flapping_example)]
+  scenarios.run(main, autostart: false, files: files, scene)
 }
 
 fn printed(lines: Str) -> CommandResult { CommandResult { stdout: "{lines}\n" } }
@@ -52,6 +54,19 @@ test "--at shows a route that's about to be replaced" with scenarios {
       == printed("192.0.2.0/24 at 29ms\n\natlas  via peer  atlas > farm")
     expect run_command("show policy.txt --at 1us")
       == refused("--at needs a time in whole milliseconds, such as 250ms, 90s or 1h30m")
+  })
+}
+
+test "a muted route is avoided, until --settled waits the mute out" with scenarios {
+  with_tool(() => {
+    expect run_command("show flapping.txt -n elm")
+      == printed("192.0.2.0/24 at 6m0.01s\n\nelm  via peer  elm > delta > farm")
+
+    // atlas's own route to farm came and went whenever cedar's did, so cedar has muted that too.
+    expect run_command("show flapping.txt -n cedar").stdout.ends_with("cedar  no route\n")
+    expect run_command("show flapping.txt -n elm --settled").stdout
+      .ends_with("elm  via customer  elm > farm\n")
+    expect run_command("show flapping.txt --settled --at 1s").exit_code == 2
   })
 }
 

@@ -9,7 +9,7 @@ pub fn route_table(scenario: Scenario, simulation: Simulation, networks: [Networ
   var rows = List<List<Text>>()
   for network in networks {
     router = simulation.router(network)
-    choice = router.choose()
+    choice = router.choose(simulation.now)
     source = match choice {
       :own_block => "own block"
       :via(index) => "via {router.neighbors[index].role.name}"

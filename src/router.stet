@@ -1,5 +1,7 @@
 // The rules that one router follows for one address block. A router knows only what its neighbors
 // have told it. It's given messages, and returns the messages to send.
+import ./clock { Millis }
+import ./muting { History, Settings }
 import ./policy { Merit, Role }
 import ./route { Number, Route }
 
@@ -12,6 +14,7 @@ pub data Neighbor {
   is_up: Bool = true,  // whether the session with it is up
   heard: Heard = :nothing,
   told: Route? = none,  // the route that this router has offered it, and not withdrawn
+  flaps: History = History.new(),
 }
 
 // Here and below, a neighbor is named by its index in `Router.neighbors`.
@@ -23,6 +26,7 @@ pub data Update { to: Size, route: Route? }
 pub type Router {
   pub readonly number: Number,
   pub readonly owns_block: Bool,
+  pub readonly settings: Settings,
   pub readonly neighbors: List<Neighbor> = [],
 }
   // **No circles.** A router never holds a usable path that contains its own number.
@@ -33,7 +37,20 @@ pub type Router {
   // Nothing that was learned over a session outlasts it.
   claim every neighbor in @neighbors { neighbor.is_up or neighbor.heard is :nothing }
 
-pub fn Router.new(number: Number, owns_block: Bool) -> Router { Router { number, owns_block } }
+  // Only time ends a mute. No message does, and nor does dropping or restoring a session.
+  claim every method {
+    every index, before in old @neighbors {
+      index < @neighbors.size and keeps_mute(@settings, before.flaps, @neighbors[index].flaps)
+    }
+  }
+
+spec fn keeps_mute(settings: Settings, before: History, after: History) -> Bool {
+  after == before or not before.is_muted(settings, after.last_flap) or after.was_muted
+}
+
+pub fn Router.new(number: Number, owns_block: Bool, settings: Settings) -> Router {
+  Router { number, owns_block, settings }
+}
 
 // Returns the new neighbor's index.
 pub fn Router.add_neighbor(edit self, number: Number, role: Role) -> Size {
@@ -43,7 +60,7 @@ pub fn Router.add_neighbor(edit self, number: Number, role: Role) -> Size {
 
 // Takes in a neighbor's advertisement or withdrawal. Even a rejected path replaces the neighbor's
 // earlier one, since the neighbor no longer uses that.
-pub fn Router.receive(edit self, from: Size, route: Route?) {
+pub fn Router.receive(edit self, from: Size, route: Route?, now: Millis) {
   require @neighbors[from].is_up
   claim match route {
     none => @neighbors[from].heard is :nothing
@@ -51,32 +68,53 @@ pub fn Router.receive(edit self, from: Size, route: Route?) {
     some(path) => @neighbors[from].heard == :accepted(path)
   }
 
-  @neighbors[from].heard = match route {
+  heard: Heard = match route {
     none => :nothing
     some(path) if path.visits(@number) => :rejected(path)
     some(path) => :accepted(path)
   }
+
+  @neighbors[from].hear(heard, @settings, now)
+}
+
+// A route flaps when it's lost or its path changes. Its first appearance or its return is free.
+fn flap_cost(before: Heard, after: Heard, settings: Settings) -> u32 {
+  if before is not :accepted(_) or after == before { return 0 }
+  if after is :accepted(_) { settings.change_cost } else { settings.withdrawal_cost }
+}
+
+fn Neighbor.hear(edit self, take heard: Heard, settings: Settings, now: Millis) {
+  cost = flap_cost(@heard, heard, settings)
+  if cost > 0 { @flaps = @flaps.after_flap(settings, now, cost) }
+  @heard = heard
 }
 
 // Both ends of a dropped session forget what they told each other.
-pub fn Router.drop_session(edit self, index: Size) {
+pub fn Router.drop_session(edit self, index: Size, now: Millis) {
   claim not @neighbors[index].is_up and @neighbors[index].told is none
 
   edit neighbor = @neighbors[index]
-  neighbor.heard = :nothing
+  neighbor.hear(:nothing, @settings, now)
   neighbor.told = none
   neighbor.is_up = false
 }
 
 pub fn Router.restore_session(edit self, index: Size) { @neighbors[index].is_up = true }
 
-// Returns none if this neighbor has no route that may be chosen.
-fn Neighbor.merit(self) -> Merit? {
-  :accepted(route) = @heard else return none
-  Merit { role: @role, length: route.hops.size, neighbor: @number }
+pub fn Router.is_muted(self, neighbor: Neighbor, now: Millis) -> Bool {
+  neighbor.flaps.is_muted(@settings, now)
 }
 
-spec fn is_usable(neighbor: Neighbor) -> Bool { neighbor.heard is :accepted(_) }
+// Returns none if this neighbor has no route that may be chosen.
+fn Router.merit(self, neighbor: Neighbor, now: Millis) -> Merit? {
+  :accepted(route) = neighbor.heard else return none
+  if @is_muted(neighbor, now) { return none }
+  Merit { role: neighbor.role, length: route.hops.size, neighbor: neighbor.number }
+}
+
+spec fn is_usable(router: Router, neighbor: Neighbor, now: Millis) -> Bool {
+  neighbor.heard is :accepted(_) and not neighbor.flaps.is_muted(router.settings, now)
+}
 
 // Whether both have sent an acceptable route, and a's is the better.
 spec fn outranks(a: Neighbor, b: Neighbor) -> Bool {
@@ -88,31 +126,39 @@ spec fn outranks(a: Neighbor, b: Neighbor) -> Bool {
     )
 }
 
-pub fn Router.choose(self) -> Choice {
+pub fn Router.choose(self, now: Millis) -> Choice {
   // **The best route.** A router has a route whenever one is usable, and none is better.
   claim (result is :own_block) == @owns_block
   claim if result is :no_route {
-    every neighbor in @neighbors { not is_usable(neighbor) }
+    every neighbor in @neighbors { not is_usable(self, neighbor, now) }
   }
 
-  claim if result is :via(chosen) { chosen < @neighbors.size and is_usable(@neighbors[chosen]) }
+  claim if result is :via(chosen) {
+    chosen < @neighbors.size and is_usable(self, @neighbors[chosen], now)
+  }
+
   claim if result is :via(chosen) {
     every rival in @neighbors {
-      not (is_usable(rival) and outranks(rival, @neighbors[chosen]))
+      not (is_usable(self, rival, now) and outranks(rival, @neighbors[chosen]))
     }
+  }
+
+  // **Mutes hold.** A muted route isn't chosen until its penalty is below the reuse threshold.
+  claim if result is :via(chosen) and @neighbors[chosen].flaps.was_muted {
+    @neighbors[chosen].flaps.penalty(@settings, now) < @settings.reuse_below * muting.point
   }
 
   if @owns_block { return :own_block }
   var best: (Size, Merit)? = none
   for index, neighbor in @neighbors {
-    invariant if best is some((at, leader)) { at < index and @neighbors[at].merit() == leader }
+    invariant if best is some((at, leader)) { at < index and @merit(@neighbors[at], now) == leader }
     invariant every rival in @neighbors[..index] {
-      if rival.merit() is some(merit) {
+      if @merit(rival, now) is some(merit) {
         best is some((_, leader)) and not policy.is_better(merit, leader)
       }
     }
 
-    merit = neighbor.merit() else continue
+    merit = @merit(neighbor, now) else continue
     if best is some((_, leader)) and not policy.beats(merit, leader) { continue }
     best = (index, merit)
   }
@@ -141,9 +187,9 @@ fn Router.may_offer(self, choice: Choice, to: Neighbor) -> Bool {
 }
 
 // Whether `offer` is exactly what this neighbor should have from the router.
-spec fn is_right_offer(router: Router, to: Neighbor, offer: Route?) -> Bool {
+spec fn is_right_offer(router: Router, to: Neighbor, offer: Route?, now: Millis) -> Bool {
   if not to.is_up { return offer is none }
-  match router.choose() {
+  match router.choose(now) {
     :own_block => offer is some(route) and route.hops.value == [router.number]
     :via(index) => {
       source = router.neighbors.get(index) else return false
@@ -156,16 +202,17 @@ spec fn is_right_offer(router: Router, to: Neighbor, offer: Route?) -> Bool {
   }
 }
 
-fn Router.pending_updates(self) -> List<Update> {
+fn Router.pending_updates(self, now: Millis) -> List<Update> {
   claim every update in result {
-    update.to < @neighbors.size and is_right_offer(self, @neighbors[update.to], update.route)
+    update.to < @neighbors.size and is_right_offer(self, @neighbors[update.to], update.route, now)
   }
 
   claim every index, neighbor in @neighbors {
-    is_right_offer(self, neighbor, neighbor.told) or any update in result { update.to == index }
+    is_right_offer(self, neighbor, neighbor.told, now)
+      or any update in result { update.to == index }
   }
 
-  choice = @choose()
+  choice = @choose(now)
   route = @route_for(choice)
   var updates = List<Update>()
   for to, neighbor in @neighbors {
@@ -177,16 +224,17 @@ fn Router.pending_updates(self) -> List<Update> {
 }
 
 // Chooses a route, and returns an update for each neighbor whose offer has changed.
-pub fn Router.announce(edit self) -> List<Update> {
+pub fn Router.announce(edit self, now: Millis) -> List<Update> {
   // Each update is the chosen path with this router in front, or else a withdrawal.
   claim every update in result {
     update.to < @neighbors.size
-      and is_right_offer(old self, (old @neighbors)[update.to], update.route)
+      and is_right_offer(old self, (old @neighbors)[update.to], update.route, now)
   }
 
   // Nobody is left with an offer that's out of date.
   claim every index, neighbor in old @neighbors {
-    is_right_offer(old self, neighbor, neighbor.told) or any update in result { update.to == index }
+    is_right_offer(old self, neighbor, neighbor.told, now)
+      or any update in result { update.to == index }
   }
 
   // **Nobody carries traffic for free.** A route that goes to a peer or a provider is the router's
@@ -201,7 +249,7 @@ pub fn Router.announce(edit self) -> List<Update> {
     }
   }
 
-  updates = @pending_updates()
+  updates = @pending_updates(now)
   for update in updates { @neighbors[update.to].told = update.route }
   updates
 }

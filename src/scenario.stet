@@ -2,6 +2,7 @@
 // script of what happens to their sessions.
 import addr
 import ./clock { Millis }
+import ./muting
 import ./policy { Role }
 import ./route { Number }
 
@@ -21,6 +22,7 @@ pub type Scenario {
   pub readonly sessions: List<Session> = [],
   pub readonly owners: Map<addr.Net, Set<NetworkId>> = Map(),  // in the order of the blocks' lines
   pub readonly script: List<Step> = [],  // in the order of its lines, whatever their times
+  given_settings: muting.Settings? = none,
   by_number: Map<Number, NetworkId> = Map(),
   by_name: Map<Text, NetworkId> = Map(),
   by_ends: Map<(NetworkId, NetworkId), SessionId> = Map(),
@@ -43,13 +45,15 @@ pub fn parse(text: Str) -> Scenario {
 
 // Finds a network by its name or its number.
 pub fn Scenario.find(self, word: Str) -> NetworkId? {
-  if parse_number(word) is some(number) { @by_number.get(number) } else { @by_name.get(word) }
+  if to_u32(word) is some(number) { @by_number.get(number) } else { @by_name.get(word) }
 }
 
 pub fn Scenario.name_of(self, number: Number) -> Str {
   id = @by_number.get(number) else panic("routes hold only the scenario's numbers")
   id.name
 }
+
+pub fn Scenario.settings(self) -> muting.Settings { @given_settings else muting.Settings {} }
 
 fn Scenario.add(edit self, words: [Str]) {
   match words {
@@ -63,6 +67,7 @@ fn Scenario.add(edit self, words: [Str]) {
     ["at", time, "restore", first, second] => @add_step(time, first, second, :restore)
     ["at", time, "delay", first, second, delay] =>
       @add_step(time, first, second, :delay(parse_time(delay)))
+    ["muting", _, ..] => @set_muting(words[1..])
     [keyword, ..] => fail Mistake { message: "expected {expected_form(keyword)}" }
   }
 }
@@ -73,12 +78,12 @@ table expected_form(keyword: Str) -> Str {
   "customer" => "`customer NETWORK of NETWORK`"
   "peer"     => "`peer NETWORK with NETWORK`"
   "at"       => "`at TIME drop A B`, `at TIME restore A B` or `at TIME delay A B TIME`"
-  else       => "a line that begins with network, block, customer, peer or at"
+  "muting"   => "`muting off` or `muting SETTING VALUE ...`"
+  else       => "a line that begins with network, block, customer, peer, muting or at"
 }
 
 fn Scenario.add_network(edit self, digits: Str, given_name: Str?) {
-  number = parse_number(digits)
-    else fail Mistake { message: "`{digits}` isn't a number from 0 to 4294967295" }
+  number = parse_u32(digits)
   if @by_number.has(number) {
     fail Mistake { message: "there's already a network {number}" }
   }
@@ -131,6 +136,47 @@ fn Scenario.add_step(edit self, time: Str, first: Str, second: Str, change: Chan
   @script.push(Step { time: parse_time(time), session, change })
 }
 
+fn Scenario.set_muting(edit self, words: [Str]) {
+  if @given_settings is not none { fail Mistake { message: "there's already a muting line" } }
+  @given_settings = if words is ["off"] {
+    muting.Settings { withdrawal_cost: 0, change_cost: 0 }
+  } else {
+    parse_settings(words)
+  }
+}
+
+fn parse_settings(words: [Str]) -> muting.Settings {
+  usual = muting.Settings {}
+  var withdrawal_cost = usual.withdrawal_cost, change_cost = usual.change_cost
+  var mute_above = usual.mute_above, reuse_below = usual.reuse_below
+  var ceiling = usual.ceiling, half_life = usual.half_life
+  var given = Set<Text>()
+  for pair in words.chunks(2) {
+    [name, value] = pair else fail Mistake { message: "`{pair[0]}` needs a value" }
+    if not given.add(name) { fail Mistake { message: "`{name}` is given twice" } }
+    match name {
+      "withdrawal" => withdrawal_cost = parse_u32(value)
+      "change" => change_cost = parse_u32(value)
+      "mute" => mute_above = parse_u32(value)
+      "reuse" => reuse_below = parse_u32(value)
+      "ceiling" => ceiling = parse_u32(value)
+      "half-life" => half_life = parse_time(value)
+      else => fail Mistake {
+        message: "`{name}` isn't withdrawal, change, mute, reuse, ceiling or half-life",
+      }
+    }
+  }
+
+  if half_life == 0 { fail Mistake { message: "the half-life can't be 0" } }
+  if not 0 < reuse_below <= mute_above < ceiling {
+    fail Mistake {
+      message: "expected 0 < reuse ({reuse_below}) <= mute ({mute_above}) < ceiling ({ceiling})",
+    }
+  }
+
+  muting.Settings { withdrawal_cost, change_cost, mute_above, reuse_below, ceiling, half_life }
+}
+
 fn Scenario.listed(self, word: Str) -> NetworkId {
   @find(word) else fail Mistake { message: "no network {word} is listed above this line" }
 }
@@ -139,7 +185,11 @@ fn in_order(a: NetworkId, b: NetworkId) -> (NetworkId, NetworkId) {
   if a < b { (a, b) } else { (b, a) }
 }
 
-fn parse_number(word: Str) -> Number? { Number.of(try word.to_u64()) }
+fn to_u32(word: Str) -> u32? { u32.of(try word.to_u64()) }
+
+fn parse_u32(word: Str) -> u32 {
+  to_u32(word) else fail Mistake { message: "`{word}` isn't a number from 0 to 4294967295" }
+}
 
 fn parse_time(word: Str) -> Millis {
   clock.parse(word) else fail Mistake { message: "`{word}` isn't {clock.expected}" }

@@ -61,3 +61,23 @@ test "a step names a session by its ends, in either order" {
   expect complaint("peer ash with 2\nat 5 restore ash 2")
     == "`5` isn't a time in whole milliseconds, such as 250ms, 90s or 1h30m"
 }
+
+test "a muting line sets what it names, and leaves the rest" {
+  expect parse("muting half-life 1s change 7").settings()
+    == muting.Settings { half_life: 1000, change_cost: 7 }
+  expect parse("muting withdrawal 1 reuse 2 mute 3 ceiling 4").settings()
+    == muting.Settings { withdrawal_cost: 1, reuse_below: 2, mute_above: 3, ceiling: 4 }
+}
+
+test "settings under which a mute could never begin or end are refused" {
+  expect complaint("muting reuse 0") == "expected 0 < reuse (0) <= mute (2000) < ceiling (12000)"
+  expect complaint(each("muting reuse 2001", "muting mute 12000")).starts_with("expected 0 < reuse")
+  expect complaint("muting half-life 0s") == "the half-life can't be 0"
+}
+
+test "a muting line that's unclear is refused" {
+  expect complaint("muting off\nmuting off") == "there's already a muting line"
+  expect complaint("muting mute 900 mute 901") == "`mute` is given twice"
+  expect complaint("muting reuse") == "`reuse` needs a value"
+  expect complaint("muting speed 3").starts_with("`speed` isn't withdrawal")
+}

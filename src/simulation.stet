@@ -9,8 +9,9 @@ import ./scenario { NetworkId, Scenario, SessionId, Step }
 
 const default_delay: Millis = 10
 
-// When a simulation stops. It's quiet once the script is over and no message is on its way.
-pub type Stop = when_quiet | at(Millis)
+// When a simulation stops. It's quiet once the script is over and no message is on its way,
+// and settled once every mute has ended too.
+pub type Stop = when_quiet | when_settled | at(Millis)
 
 // One end of a session: a network, and the index that its router has for the other one.
 pub data End { network: NetworkId, neighbor: Size }
@@ -18,18 +19,31 @@ pub data End { network: NetworkId, neighbor: Size }
 type Message { arrives: Millis, route: Route? }
 
 // A session as seen from one end. Messages leave the inbox in the order that they were sent.
-type Link { session: SessionId, far_end: End, inbox: Deque<Message> = Deque() }
+type Link {
+  session: SessionId,
+  far_end: End,
+  inbox: Deque<Message> = Deque(),
+  has_timer: Bool = false,  // whether the simulation is waiting for a mute at this end to finish
+}
 
 // `links` lines up with the router's neighbors.
 type Node { router: Router, links: List<Link> = [] }
 
 type Wire { ends: [End; 2], delay: Millis = default_delay }
 
-type Action = perform(Step) | deliver(End)
+type Action = review_mute(End) | perform(Step) | deliver(End)
 type Event { time: Millis, serial: Int, action: Action }
 
-// The script is scheduled first, so its steps come before the messages of the same moment.
-fn is_earlier(a: Event, b: Event) -> Bool { (a.time, a.serial) < (b.time, b.serial) }
+// The order of one moment's events.
+table phase(action: Action) -> Int {
+  :review_mute(_) => 0
+  :perform(_)     => 1
+  :deliver(_)     => 2
+}
+
+fn is_earlier(a: Event, b: Event) -> Bool {
+  (a.time, phase(a.action), a.serial) < (b.time, phase(b.action), b.serial)
+}
 
 pub type Simulation {
   pub readonly now: Millis = 0,
@@ -39,6 +53,7 @@ pub type Simulation {
   scheduled_count: Int = 0,
   steps_left: Size,
   in_flight: Size = 0,
+  mute_count: Size = 0,
   undecided: Set<NetworkId>,  // the routers that have had news at this moment
 }
 
@@ -50,6 +65,7 @@ pub fn run(scenario: Scenario, block: addr.Net, stop: Stop) -> Simulation {
     simulation.play_moment()
   }
 
+  if stop is :when_settled and simulation.mute_count > 0 { fail clock.OutOfTime {} }
   if stop is :at(moment) { simulation.now = moment }
   simulation
 }
@@ -60,7 +76,7 @@ fn Simulation.new(scenario: Scenario, block: addr.Net) -> Simulation {
   owners = scenario.owners.get(block) else panic("the block is one of the scenario's")
   var nodes = SideTable<NetworkId, Node>.new()
   for id: NetworkId, network in scenario.networks {
-    nodes.push(Node { router: Router.new(network.number, owners.has(id)) })
+    nodes.push(Node { router: Router.new(network.number, owners.has(id), scenario.settings()) })
   }
 
   var simulation = Simulation { nodes, steps_left: scenario.script.size, undecided: owners }
@@ -85,6 +101,7 @@ fn Simulation.next_moment(self, stop: Stop) -> Millis? {
   next = (try @agenda.peek()).time
   is_over = match stop {
     :when_quiet => @steps_left == 0 and @in_flight == 0
+    :when_settled => @steps_left == 0 and @in_flight == 0 and @mute_count == 0
     :at(moment) => next > moment
   }
 
@@ -96,13 +113,14 @@ fn Simulation.next_moment(self, stop: Stop) -> Millis? {
 fn Simulation.play_moment(edit self) {
   while @take_due_action() is some(action) {
     match action {
+      :review_mute(end) => @review_mute(end)
       :perform(step) => @perform(step)
       :deliver(end) => @deliver(end)
     }
   }
 
   for network in replace(edit @undecided, Set()) {
-    for update in @nodes[network].router.announce() { @send(network, update) }
+    for update in @nodes[network].router.announce(@now) { @send(network, update) }
   }
 }
 
@@ -131,13 +149,13 @@ fn Simulation.perform(edit self, step: Step) {
 fn Simulation.drop_session(edit self, end: End) {
   @in_flight -= @link(end).inbox.size
   @link(end).inbox.clear()
-  @nodes[end.network].router.drop_session(end.neighbor)
-  _ = @undecided.add(end.network)
+  @nodes[end.network].router.drop_session(end.neighbor, @now)
+  @note_news(end)
 }
 
 fn Simulation.restore_session(edit self, end: End) {
   @nodes[end.network].router.restore_session(end.neighbor)
-  _ = @undecided.add(end.network)
+  @note_news(end)
 }
 
 fn Simulation.send(edit self, from: NetworkId, update: Update) {
@@ -156,8 +174,42 @@ fn Simulation.send(edit self, from: NetworkId, update: Update) {
 fn Simulation.deliver(edit self, end: End) {
   message = @link(end).inbox.first() else return
   if message.arrives > @now { return }
-  @nodes[end.network].router.receive(end.neighbor, message.route)
+  @nodes[end.network].router.receive(end.neighbor, message.route, @now)
   @link(end).inbox.pop_front()
   @in_flight -= 1
+  @note_news(end)
+}
+
+// Has the router decide again at the end of this moment, and watches any mute that has just begun.
+fn Simulation.note_news(edit self, end: End) {
   _ = @undecided.add(end.network)
+  if @is_muted(end) and not @link(end).has_timer {
+    @link(end).has_timer = true
+    @mute_count += 1
+    @schedule_review(end)
+  }
+}
+
+fn Simulation.is_muted(self, end: End) -> Bool {
+  owner = @router(end.network)
+  owner.is_muted(owner.neighbors[end.neighbor], @now)
+}
+
+// A mute that outlasts the clock gets no review, and so stays in `mute_count`.
+fn Simulation.schedule_review(edit self, end: End) {
+  owner = @router(end.network)
+  time = owner.neighbors[end.neighbor].flaps.reuse_time(owner.settings, @now) else return
+  @schedule(time, :review_mute(end))
+}
+
+// Flaps since the review was scheduled may have prolonged the mute.
+fn Simulation.review_mute(edit self, end: End) {
+  if @is_muted(end) {
+    @schedule_review(end)
+    return
+  }
+
+  @link(end).has_timer = false
+  @mute_count -= 1
+  @note_news(end)
 }

@@ -9,7 +9,7 @@ fn simulate_text(text: Str, stop: Stop = :when_quiet) -> Simulation {
 fn Simulation.paths(self) -> Map<u32, List<u32>> {
   var paths = Map<u32, List<u32>>()
   for node in @nodes.items {
-    route = node.router.route_for(node.router.choose()) else continue
+    route = node.router.route_for(node.router.choose(@now)) else continue
     paths[node.router.number] = route.hops.value
   }
 
@@ -32,7 +32,7 @@ test "a customer doesn't carry traffic between its two providers" {
 test "routes settle where the model says" (seed: u64) {
   var rng = random.new(seed)
   world = worlds.random_world(edit rng)
-  expect simulate_text(world.text()).paths() == world.settled_paths()
+  expect simulate_text(world.text(), :when_settled).paths() == world.settled_paths()
 }
 
 test "after any drops and delays, routes settle as if the lost sessions had never been" (
@@ -41,7 +41,8 @@ test "after any drops and delays, routes settle as if the lost sessions had neve
   var rng = random.new(seed)
   world = worlds.random_world(edit rng)
   script = world.random_script(edit rng)
-  expect simulate_text(world.text() + script.text).paths() == script.world.settled_paths()
+  expect simulate_text(world.text() + script.text, :when_settled).paths()
+    == script.world.settled_paths()
 }
 
 test "at no moment does a path go unpaid or use a session that was never listed" (seed: u64) {
@@ -89,4 +90,41 @@ test "a message is lost with its session, even if that's restored before it was 
 
 test "a message that would arrive after the clock's end is a failure" {
   expect simulate_text("{chain}at 0s delay 1 2 30000y") fails clock.OutOfTime {}
+}
+
+// 2 loses the route three times, and 3 hears of each loss 10ms later.
+const flapping: Str = """
+  muting mute 2500 reuse 1000 half-life 1h
+  at 1s drop 1 2
+  at 2s restore 1 2
+  at 3s drop 1 2
+  at 4s restore 1 2
+  at 5s drop 1 2
+  at 6s restore 1 2
+
+  """
+
+test "a run is quiet while routes are still muted, and settled when the last is back" {
+  expect simulate_text("{chain}{flapping}").paths().keys() == [1]
+
+  // The penalty is 2998.845 at 5s, and takes 5703.865s to fall to 1000.
+  expect not has_route(flapping, 2, 5_708_865) and has_route(flapping, 2, 5_708_866)
+
+  // The route then goes up to 3, which offers it back to its customer.
+  expect simulate_text("{chain}{flapping}", :when_settled).now == 5_708_886
+}
+
+test "a flap during a mute prolongs it" {
+  script = "{flapping}at 1h drop 1 2\nat 1h restore 1 2"
+  expect not has_route(script, 2, 8_359_000) and has_route(script, 3, 8_362_000)
+}
+
+test "with muting off, a route that flaps is back at once" {
+  expect has_route(flapping.replace("mute 2500 reuse 1000 half-life 1h", "off"), 3, 6020)
+}
+
+test "a mute that outlasts the clock can't settle" {
+  text = "{chain}{flapping.replace("1h", "30000y")}"
+  expect simulate_text(text).now == 6010
+  expect simulate_text(text, :when_settled) fails clock.OutOfTime {}
 }

@@ -46,7 +46,15 @@ pub data Script { text: Text, world: World, end: Int }
 
 // Steps come about as often as messages arrive, so they often meet some on their way.
 pub fn World.random_script(self, edit rng: random.Rng) -> Script {
-  var text = "", time = 0, is_up = List.filled(@ties.size, true)
+  var time = 0, is_up = List.filled(@ties.size, true)
+
+  // With a short half-life, mutes also end while the script is running.
+  var text: Text = match rng.below(4) {
+    0 => "muting off\n"
+    1 => ""
+    else => "muting mute {800 + rng.below(800)} half-life {1 + rng.below(100)}ms\n"
+  }
+
   for _ in 0..if @ties.is_empty() { 0 } else { rng.below(30) } {
     time += 5 * rng.below(5)
     at = rng.below(@ties.size)
