@@ -37,7 +37,8 @@ pub type Router {
   // Nothing that was learned over a session outlasts it.
   claim every neighbor in @neighbors { neighbor.is_up or neighbor.heard is :nothing }
 
-  // Only time ends a mute. No message does, and nor does dropping or restoring a session.
+  // Only time lowers a penalty or ends a mute. No message does, and nor does dropping or restoring
+  // a session.
   claim every method {
     every index, before in old @neighbors {
       index < @neighbors.size and keeps_mute(@settings, before.flaps, @neighbors[index].flaps)
@@ -45,7 +46,11 @@ pub type Router {
   }
 
 spec fn keeps_mute(settings: Settings, before: History, after: History) -> Bool {
-  after == before or not before.is_muted(settings, after.last_flap) or after.was_muted
+  if after == before { return true }
+  now = after.last_flap
+  after.penalty(settings, now)
+      >= min(before.penalty(settings, now), settings.ceiling * muting.point)
+    and (after.is_muted(settings, now) or not before.is_muted(settings, now))
 }
 
 pub fn Router.new(number: Number, owns_block: Bool, settings: Settings) -> Router {
