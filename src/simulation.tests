@@ -1,4 +1,5 @@
 import random
+import ./ticking
 import ./worlds
 
 fn simulate_text(text: Str, stop: Stop = :when_quiet) -> Simulation {
@@ -41,18 +42,34 @@ test "after any drops and delays, routes settle as if the lost sessions had neve
   var rng = random.new(seed)
   world = worlds.random_world(edit rng)
   script = world.random_script(edit rng)
-  expect simulate_text(world.text() + script.text, :when_settled).paths()
-    == script.world.settled_paths()
+  expect simulate_text(world.text() + script.text(), :when_settled).paths()
+    == world.after(script).settled_paths()
 }
 
 test "at no moment does a path go unpaid or use a session that was never listed" (seed: u64) {
   var rng = random.new(seed)
   world = worlds.random_world(edit rng)
   script = world.random_script(edit rng)
-  for _, path in simulate_text(world.text() + script.text, :at(rng.below(script.end + 50)))
+  for _, path in simulate_text(world.text() + script.text(), :at(rng.below(script.end + 50)))
       .paths() {
     expect world.pays_its_way(path) and world.owners.has(path[path.size - 1])
     for i in 1..path.size { expect world.neighbors(path[i]).has(path[i - 1]) }
+  }
+}
+
+test "in the middle of a script, every route and mute is as the ticking model says" (seed: u64) {
+  var rng = random.new(seed)
+  world = worlds.random_world(edit rng)
+  script = world.random_script(edit rng)
+  moment = rng.below(script.end + 100)
+  simulation = simulate_text(world.text() + script.text(), :at(moment))
+  model = ticking.run(world, script, moment)
+  expect simulation.paths() == model.paths()
+  for node in simulation.nodes.items {
+    for neighbor in node.router.neighbors {
+      expect node.router.is_muted(neighbor, moment)
+        == model.is_muted(node.router.number, neighbor.number)
+    }
   }
 }
 

@@ -41,38 +41,64 @@ pub fn World.text(self) -> Text {
   text
 }
 
-// `world` is what's left when the script is over, and `end` is the time of its last step.
-pub data Script { text: Text, world: World, end: Int }
+pub type Act = drop | restore | delay(Int)
+pub data Cue { time: Int, tie: Tie, act: Act }
 
-// Steps come about as often as messages arrive, so they often meet some on their way.
+// The figures that the muting line sets. The rest are the usual ones.
+pub data Muting { mute: Int, ceiling: Int, half_life: Int }
+
+// `end` is the time of the last cue.
+pub data Script { muting: Muting?, cues: List<Cue>, end: Int }
+
+// Cues come about as often as messages arrive, so they often meet some on their way. With a short
+// half-life, mutes also end while the script is running.
 pub fn World.random_script(self, edit rng: random.Rng) -> Script {
-  var time = 0, is_up = List.filled(@ties.size, true)
-
-  // With a short half-life, mutes also end while the script is running.
-  var text: Text = match rng.below(4) {
-    0 => "muting off\n"
-    1 => ""
-    else => "muting mute {800 + rng.below(800)} half-life {1 + rng.below(100)}ms\n"
-  }
-
-  for _ in 0..if @ties.is_empty() { 0 } else { rng.below(30) } {
+  var cues = List<Cue>(), time = 0
+  for _ in 0..rng.below(30) {
+    tie = rng.choice(@ties) else break
     time += 5 * rng.below(5)
-    at = rng.below(@ties.size)
-    ends = "{@ties[at].a} {@ties[at].b}"
-    if rng.chance(0.3) {
-      text.add("at {time}ms delay {ends} {5 * rng.below(20)}ms\n")
-    } else {
-      is_up[at] = rng.chance(0.6)
-      text.add("at {time}ms {if is_up[at] { "restore" } else { "drop" }} {ends}\n")
+    act: Act = match rng.below(10) {
+      0..=2 => :delay(5 * rng.below(20))
+      3..=5 => :drop
+      else => :restore
     }
+
+    cues.push(Cue { time, tie, act })
   }
 
-  var ties = List<Tie>()
-  for at, tie in @ties {
-    if is_up[at] { ties.push(tie) }
+  mute = 800 + rng.below(800)
+  half_life = if rng.chance(0.2) { 900_000 } else { 1 + rng.below(100) }
+  muting = Muting { mute, ceiling: mute + 1 + rng.below(2000), half_life }
+  Script { muting: if rng.chance(0.2) { none } else { muting }, cues, end: time }
+}
+
+pub fn Script.text(self) -> Text {
+  var text = match @muting {
+    some(set) => "muting mute {set.mute} ceiling {set.ceiling} half-life {set.half_life}ms\n"
+    none => "muting off\n"
   }
 
-  Script { text, world: World { ..self, ties }, end: time }
+  for cue in @cues {
+    ends = "{cue.tie.a} {cue.tie.b}"
+    text.add(match cue.act {
+      :drop => "at {cue.time}ms drop {ends}\n"
+      :restore => "at {cue.time}ms restore {ends}\n"
+      :delay(delay) => "at {cue.time}ms delay {ends} {delay}ms\n"
+    })
+  }
+
+  text
+}
+
+// The world without the sessions that the script leaves dropped.
+pub fn World.after(self, script: Script) -> World {
+  var dropped = Set<Tie>()
+  for cue in script.cues {
+    if cue.act is :drop { _ = dropped.add(cue.tie) }
+    if cue.act is :restore { _ = dropped.swap_remove(cue.tie) }
+  }
+
+  World { ..self, ties: @ties.filter(tie => not dropped.has(tie)) }
 }
 
 pub fn World.pays(self, customer: u32, provider: u32) -> Bool {

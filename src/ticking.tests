@@ -1,0 +1,124 @@
+// A slow model of a whole run, which visits every millisecond and has no timers. It follows the
+// spec and NOTES.md, and calls none of the program's code.
+import ./worlds { Script, World }
+
+// An empty path is a withdrawal, or no route.
+data Letter { due: Int, path: List<u32> }
+
+// One direction of a session. The penalty is the receiver's, in millionths of a point.
+data Channel {
+  is_up: Bool = true,
+  delay: Int = 10,
+  sent: List<u32> = [],
+  letters: List<Letter> = [],
+  held: List<u32> = [],
+  penalty: Int = 0,
+  penalized_at: Int = 0,
+  is_muted: Bool = false,
+}
+
+// The channels' keys are (sender, receiver).
+pub type Model { world: World, script: Script, channels: Map<(u32, u32), Channel> = Map() }
+
+pub fn run(world: World, script: Script, until: Int) -> Model {
+  var model = Model { world, script }
+  for tie in world.ties {
+    model.channels[(tie.a, tie.b)] = Channel {}
+    model.channels[(tie.b, tie.a)] = Channel {}
+  }
+
+  for now in 0..=until {
+    for _, edit channel in model.channels {
+      if channel.is_muted and channel.faded(script, now) < 750_000_000 { channel.is_muted = false }
+    }
+
+    model.follow_script(now)
+    loop {
+      model.deliver(now)
+      model.send(now)
+      if not model.channels.any((_, channel) => channel.has_due_letter(now)) { break }
+    }
+  }
+
+  model
+}
+
+pub fn Model.is_muted(self, network: u32, neighbor: u32) -> Bool {
+  (@channels.get((neighbor, network)) else panic("they're neighbors")).is_muted
+}
+
+pub fn Model.paths(self) -> Map<u32, List<u32>> {
+  var paths = Map<u32, List<u32>>()
+  for owner in @world.owners { paths[owner] = [owner] }
+  for (from, to), channel in @channels {
+    if channel.held.is_empty() or channel.is_muted or @world.owners.has(to) { continue }
+    path = [to] + channel.held
+    if paths.get(to) is some(rival)
+        and (@world.cost(to, rival[1]), rival.size, rival[1])
+          < (@world.cost(to, from), path.size, from) {
+      continue
+    }
+
+    paths[to] = path
+  }
+
+  paths
+}
+
+fn Model.follow_script(edit self, now: Int) {
+  for cue in @script.cues.filter(cue => cue.time == now) {
+    for key in [(cue.tie.a, cue.tie.b), (cue.tie.b, cue.tie.a)] {
+      edit channel = @channels.get(key) else panic("the script uses the world's ties")
+      match cue.act {
+        :delay(delay) => channel.delay = delay
+        :restore => channel.is_up = true
+        :drop => {
+          channel.hold([], @script, now)
+          channel = Channel { ..channel, is_up: false, sent: [], letters: [] }
+        }
+      }
+    }
+  }
+}
+
+fn Model.deliver(edit self, now: Int) {
+  for (_, to), edit channel in @channels {
+    while channel.has_due_letter(now) {
+      letter = channel.letters.remove(0)
+      channel.hold(if letter.path.has(to) { [] } else { letter.path }, @script, now)
+    }
+  }
+}
+
+fn Model.send(edit self, now: Int) {
+  paths = @paths()
+  for (from, to), edit channel in @channels {
+    var path = paths.get(from) else []
+    if path.size > 1 and not @world.pays(path[1], from) and not @world.pays(to, from) { path = [] }
+    if channel.is_up and path != channel.sent {
+      channel.letters.push(Letter { due: now + channel.delay, path })
+      channel.sent = path
+    }
+  }
+}
+
+fn Channel.has_due_letter(self, now: Int) -> Bool {
+  @letters.first() is some(letter) and letter.due <= now
+}
+
+fn Channel.faded(self, script: Script, now: Int) -> Int {
+  muting = script.muting else return 0
+  left = F64(@penalty) * F64(0.5).pow(F64(now - @penalized_at) / F64(muting.half_life))
+  left.floor().to_int() else panic("it's finite")
+}
+
+fn Channel.hold(edit self, path: [u32], script: Script, now: Int) {
+  if script.muting is some(muting) and not @held.is_empty() and path != @held {
+    cost = if path.is_empty() { 1000 } else { 500 }
+    @penalty = min(@faded(script, now) + cost * 1_000_000, muting.ceiling * 1_000_000)
+    @penalized_at = now
+    if @penalty > muting.mute * 1_000_000 { @is_muted = true }
+  }
+
+  @held = copy path
+}
