@@ -2,7 +2,7 @@
 // have told it. It's given messages, and returns the messages to send.
 import ./clock { Millis }
 import ./muting { History, Settings }
-import ./policy { Merit, Role }
+import ./policy { Criterion, Merit, Role }
 import ./route { Number, Route }
 
 // The latest word from a neighbor. A rejected route is kept only so that it can be explained.
@@ -32,6 +32,11 @@ pub type Router {
   // **No circles.** A router never holds a usable path that contains its own number.
   claim every neighbor in @neighbors {
     if neighbor.heard is :accepted(route) { not route.hops.has(@number) }
+  }
+
+  // It rejects no other path.
+  claim every neighbor in @neighbors {
+    if neighbor.heard is :rejected(route) { route.hops.has(@number) }
   }
 
   // Nothing that was learned over a session outlasts it.
@@ -111,24 +116,31 @@ pub fn Router.is_muted(self, neighbor: Neighbor, now: Millis) -> Bool {
 }
 
 // Returns none if this neighbor has no route that may be chosen.
-fn Router.merit(self, neighbor: Neighbor, now: Millis) -> Merit? {
+pub fn Router.merit(self, neighbor: Neighbor, now: Millis) -> Merit? {
   :accepted(route) = neighbor.heard else return none
   if @is_muted(neighbor, now) { return none }
   Merit { role: neighbor.role, length: route.hops.size, neighbor: neighbor.number }
 }
 
-spec fn is_usable(router: Router, neighbor: Neighbor, now: Millis) -> Bool {
+pub spec fn is_usable(router: Router, neighbor: Neighbor, now: Millis) -> Bool {
   neighbor.heard is :accepted(_) and not neighbor.flaps.is_muted(router.settings, now)
 }
 
-// Whether both have sent an acceptable route, and a's is the better.
-spec fn outranks(a: Neighbor, b: Neighbor) -> Bool {
+// Whether both have sent an acceptable route, and a's is the better by this criterion.
+pub spec fn outranks_by(criterion: Criterion, a: Neighbor, b: Neighbor) -> Bool {
   a.heard is :accepted(a_route)
     and b.heard is :accepted(b_route)
-    and policy.is_better(
+    and policy.wins_by(
+      criterion,
       Merit { role: a.role, length: a_route.hops.size, neighbor: a.number },
       Merit { role: b.role, length: b_route.hops.size, neighbor: b.number },
     )
+}
+
+spec fn outranks(a: Neighbor, b: Neighbor) -> Bool {
+  outranks_by(:relationship, a, b)
+    or outranks_by(:length, a, b)
+    or outranks_by(:neighbor_number, a, b)
 }
 
 pub fn Router.choose(self, now: Millis) -> Choice {
