@@ -6,13 +6,15 @@ import cli
 import io
 import system
 import ./clock
+import ./explain
 import ./report
 import ./scenario { NetworkId, Scenario }
 import ./simulation
 
 // Simulates path-vector routers under business policy. FILE is a scenario, or - for standard input.
 type Command =
-  | show(file: cli.FileOrDash, Options)  // list the route that each network uses
+  | show(file: cli.FileOrDash, Options)     // list the route that each network uses
+  | explain(file: cli.FileOrDash, Options)  // say why each route won, and why each rival lost
 
 data Options {
   network: Text?,    // report only on this network
@@ -54,7 +56,7 @@ fn selected_stop(options: Options) -> simulation.Stop {
 }
 
 fn run(command: Command) {
-  :show(file, options) = command
+  :show(file, options) | :explain(file, options) = command
   stop = selected_stop(options)
   listed = read_scenario(file)
   networks = selected_networks(listed, options)
@@ -64,8 +66,13 @@ fn run(command: Command) {
     }
 
     if index > 0 { print("\n") }
-    print("{block} at {clock.text(outcome.now)}\n\n")
-    print(report.route_table(listed, outcome, networks))
+    print("{block} at {clock.text(outcome.now)}\n")
+    match command {
+      :show(..) => print("\n{report.route_table(listed, outcome, networks)}")
+      :explain(..) => for network in networks {
+        print("\n{explain.network_text(listed, outcome, network)}")
+      }
+    }
   }
 }
 

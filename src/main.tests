@@ -70,6 +70,40 @@ test "a muted route is avoided, until --settled waits the mute out" with scenari
   })
 }
 
+test "explain says why the shortest route lost" with scenarios {
+  with_tool(() => {
+    expect run_command("explain policy.txt -n atlas") == printed("""
+      192.0.2.0/24 at 40ms
+
+      atlas uses atlas > cedar > elm > farm
+        won   customer cedar  cedar > elm > farm     the only usable route from a customer
+        lost  peer farm       farm                   shorter, but a customer's route beats a peer's
+        lost  peer boreal     boreal > delta > farm  a customer's route beats a peer's
+
+      2001:db8::/32 at 20ms
+
+      atlas has no route
+        none  customer cedar  -  it has no route to offer
+        none  peer boreal     -  it has no route to offer
+        none  peer farm       -  its route is from its provider elm, so only its customers get it
+      """)
+  })
+}
+
+test "explain says when a mute will end" with scenarios {
+  with_tool(() => {
+    expect run_command("explain flapping.txt -n elm") == printed("""
+      192.0.2.0/24 at 6m0.01s
+
+      elm uses elm > delta > farm
+        won    peer delta      delta > farm  the only usable route
+        muted  customer farm   farm          penalty 2619, muted until it's below 750 at 33m3.695s
+        none   provider cedar  -             it has no route to offer
+                                             penalty 1742
+      """)
+  })
+}
+
 test "wrong input is refused with 2" with scenarios {
   with_tool(() => {
     expect run_command("show x") == refused("\"x\": no such file or folder")

@@ -1,6 +1,6 @@
 // Words for the state that a simulation ended in.
 import unicode
-import ./route { Number }
+import ./route { Route }
 import ./scenario { NetworkId, Scenario }
 import ./simulation { Simulation }
 
@@ -17,13 +17,13 @@ pub fn route_table(scenario: Scenario, simulation: Simulation, networks: [Networ
     }
 
     var row: List<Text> = [scenario.networks[network].name, source]
-    if router.route_for(choice) is some(route) { row.push(path_text(scenario, route.hops)) }
+    if router.route_for(choice) is some(route) { row.push(path_text(scenario, route)) }
     rows.push(row)
   }
 
   unicode.format_table(rows, [])
 }
 
-fn path_text(scenario: Scenario, hops: [Number]) -> Text {
-  hops.map(hop => scenario.name_of(hop)).join(" > ")
+pub fn path_text(scenario: Scenario, route: Route) -> Text {
+  route.hops.map(hop => scenario.name_of(hop)).join(" > ")
 }

@@ -72,6 +72,11 @@ pub fn run(scenario: Scenario, block: addr.Net, stop: Stop) -> Simulation {
 
 pub fn Simulation.router(self, network: NetworkId) -> read Router { @nodes[network].router }
 
+pub fn Simulation.far_end(self, end: End) -> End { @link(end).far_end }
+
+// When the next message will reach this end, if one is on its way.
+pub fn Simulation.next_arrival(self, end: End) -> Millis? { @link(end).inbox.first()?.arrives }
+
 fn Simulation.new(scenario: Scenario, block: addr.Net) -> Simulation {
   owners = scenario.owners.get(block) else panic("the block is one of the scenario's")
   var nodes = SideTable<NetworkId, Node>.new()
