@@ -7,6 +7,7 @@ import io
 import system
 import ./clock
 import ./explain
+import ./journal
 import ./report
 import ./scenario { NetworkId, Scenario }
 import ./simulation
@@ -15,6 +16,7 @@ import ./simulation
 type Command =
   | show(file: cli.FileOrDash, Options)     // list the route that each network uses
   | explain(file: cli.FileOrDash, Options)  // say why each route won, and why each rival lost
+  | log(file: cli.FileOrDash, Options)      // list every message, penalty, mute and change of route
 
 data Options {
   network: Text?,    // report only on this network
@@ -56,18 +58,19 @@ fn selected_stop(options: Options) -> simulation.Stop {
 }
 
 fn run(command: Command) {
-  :show(file, options) | :explain(file, options) = command
+  :show(file, options) | :explain(file, options) | :log(file, options) = command
   stop = selected_stop(options)
   listed = read_scenario(file)
   networks = selected_networks(listed, options)
   for index, block in selected_blocks(listed, options) {
-    outcome = simulation.run(listed, block, stop) catch _ {
+    outcome = simulation.run(listed, block, stop, is_recording: command is :log(..)) catch _ {
       fail Failure.bad_input("{block} needs more time than the clock's 35,000 years")
     }
 
     if index > 0 { print("\n") }
     print("{block} at {clock.text(outcome.now)}\n")
     match command {
+      :log(..) => print("\n{journal.text(listed, outcome.entries, networks)}")
       :show(..) => print("\n{report.route_table(listed, outcome, networks)}")
       :explain(..) => for network in networks {
         print("\n{explain.network_text(listed, outcome, network)}")

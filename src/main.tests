@@ -104,6 +104,52 @@ test "explain says when a mute will end" with scenarios {
   })
 }
 
+test "log follows a route through a flap, a mute and its return" with scenarios {
+  input = """
+    network 1 ash
+    network 2 elm
+    network 3 oak
+    block 10.0.0.0/8 at ash
+    customer ash of elm
+    peer elm with oak
+    muting mute 900 reuse 500 half-life 1m
+    at 2s restore ash elm
+    at 1s drop ash elm
+    at 1s delay elm oak 5s
+    """
+
+  with_tool(() => {
+    expect run_command("log - --settled", input: input) == printed("""
+      10.0.0.0/8 at 1m6.001s
+
+            0s  ash  announces its block
+          10ms  elm  is offered ash
+          10ms  elm  now uses elm > ash
+          20ms  ash  rejects elm > ash as a loop
+          20ms  oak  is offered elm > ash
+          20ms  oak  now uses oak > elm > ash
+            1s  *    the session between ash and elm drops
+            1s  elm  puts ash's penalty at 1000
+            1s  elm  mutes ash's route
+            1s  *    messages between elm and oak now take 5s
+            1s  elm  now has no route
+            2s  *    the session between ash and elm is restored
+         2.01s  elm  is offered ash
+            6s  oak  hears elm withdraw its route
+            6s  oak  puts elm's penalty at 1000
+            6s  oak  mutes elm's route
+            6s  oak  now has no route
+      1m1.001s  elm  unmutes ash's route
+      1m1.001s  elm  now uses elm > ash
+      1m1.011s  ash  rejects elm > ash as a loop
+      1m6.001s  oak  unmutes elm's route
+      1m6.001s  oak  is offered elm > ash
+      1m6.001s  oak  now uses oak > elm > ash
+      """)
+    expect not run_command("log - -n ash", input: input).stdout.contains("  elm  ")
+  })
+}
+
 test "wrong input is refused with 2" with scenarios {
   with_tool(() => {
     expect run_command("show x") == refused("\"x\": no such file or folder")

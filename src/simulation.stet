@@ -2,9 +2,11 @@
 // Blocks don't affect each other, so each has a simulation of its own.
 import addr
 import ./clock { Millis }
+import ./journal { Entry, Happening, News }
+import ./muting { History }
 import ./policy
 import ./route { Route }
-import ./router { Router, Update }
+import ./router { Neighbor, Router, Update }
 import ./scenario { NetworkId, Scenario, SessionId, Step }
 
 const default_delay: Millis = 10
@@ -27,7 +29,7 @@ type Link {
 }
 
 // `links` lines up with the router's neighbors.
-type Node { router: Router, links: List<Link> = [] }
+type Node { router: Router, links: List<Link> = [], recorded_route: Route? = none }
 
 type Wire { ends: [End; 2], delay: Millis = default_delay }
 
@@ -55,10 +57,17 @@ pub type Simulation {
   in_flight: Size = 0,
   mute_count: Size = 0,
   undecided: Set<NetworkId>,  // the routers that have had news at this moment
+  is_recording: Bool,
+  pub readonly entries: List<Entry> = [],
 }
 
-pub fn run(scenario: Scenario, block: addr.Net, stop: Stop) -> Simulation {
-  var simulation = Simulation.new(scenario, block)
+pub fn run(
+  scenario: Scenario,
+  block: addr.Net,
+  stop: Stop,
+  is_recording: Bool = false,
+) -> Simulation {
+  var simulation = Simulation.new(scenario, block, is_recording)
   simulation.play_moment()
   while simulation.next_moment(stop) is some(moment) {
     simulation.now = moment
@@ -77,14 +86,20 @@ pub fn Simulation.far_end(self, end: End) -> End { @link(end).far_end }
 // When the next message will reach this end, if one is on its way.
 pub fn Simulation.next_arrival(self, end: End) -> Millis? { @link(end).inbox.first()?.arrives }
 
-fn Simulation.new(scenario: Scenario, block: addr.Net) -> Simulation {
+fn Simulation.new(scenario: Scenario, block: addr.Net, is_recording: Bool) -> Simulation {
   owners = scenario.owners.get(block) else panic("the block is one of the scenario's")
   var nodes = SideTable<NetworkId, Node>.new()
   for id: NetworkId, network in scenario.networks {
     nodes.push(Node { router: Router.new(network.number, owners.has(id), scenario.settings()) })
   }
 
-  var simulation = Simulation { nodes, steps_left: scenario.script.size, undecided: owners }
+  var simulation = Simulation {
+    nodes,
+    steps_left: scenario.script.size,
+    undecided: owners,
+    is_recording,
+  }
+
   for step in scenario.script { simulation.schedule(step.time, :perform(step)) }
   for id: SessionId, session in scenario.sessions {
     first = simulation.introduce(session.first, session.second, policy.opposite(session.role))
@@ -125,6 +140,7 @@ fn Simulation.play_moment(edit self) {
   }
 
   for network in replace(edit @undecided, Set()) {
+    if @is_recording { @record_choice(network) }
     for update in @nodes[network].router.announce(@now) { @send(network, update) }
   }
 }
@@ -141,8 +157,13 @@ fn Simulation.take_due_action(edit self) -> Action? {
 
 fn Simulation.link(self, end: End) -> edit Link { @nodes[end.network].links[end.neighbor] }
 
+fn Simulation.neighbor(self, end: End) -> read Neighbor {
+  @router(end.network).neighbors[end.neighbor]
+}
+
 fn Simulation.perform(edit self, step: Step) {
   @steps_left -= 1
+  @record(:step(step))
   ends = @wires[step.session].ends
   match step.change {
     :drop => for end in ends { @drop_session(end) }
@@ -154,7 +175,9 @@ fn Simulation.perform(edit self, step: Step) {
 fn Simulation.drop_session(edit self, end: End) {
   @in_flight -= @link(end).inbox.size
   @link(end).inbox.clear()
+  flaps = @neighbor(end).flaps
   @nodes[end.network].router.drop_session(end.neighbor, @now)
+  @record_penalty(end, flaps)
   @note_news(end)
 }
 
@@ -179,7 +202,10 @@ fn Simulation.send(edit self, from: NetworkId, update: Update) {
 fn Simulation.deliver(edit self, end: End) {
   message = @link(end).inbox.first() else return
   if message.arrives > @now { return }
+  flaps = @neighbor(end).flaps
   @nodes[end.network].router.receive(end.neighbor, message.route, @now)
+  @record_news(end, :heard(@neighbor(end).number, @neighbor(end).heard))
+  @record_penalty(end, flaps)
   @link(end).inbox.pop_front()
   @in_flight -= 1
   @note_news(end)
@@ -191,19 +217,18 @@ fn Simulation.note_news(edit self, end: End) {
   if @is_muted(end) and not @link(end).has_timer {
     @link(end).has_timer = true
     @mute_count += 1
+    @record_news(end, :muted(@neighbor(end).number))
     @schedule_review(end)
   }
 }
 
 fn Simulation.is_muted(self, end: End) -> Bool {
-  owner = @router(end.network)
-  owner.is_muted(owner.neighbors[end.neighbor], @now)
+  @router(end.network).is_muted(@neighbor(end), @now)
 }
 
 // A mute that outlasts the clock gets no review, and so stays in `mute_count`.
 fn Simulation.schedule_review(edit self, end: End) {
-  owner = @router(end.network)
-  time = owner.neighbors[end.neighbor].flaps.reuse_time(owner.settings, @now) else return
+  time = @neighbor(end).flaps.reuse_time(@router(end.network).settings, @now) else return
   @schedule(time, :review_mute(end))
 }
 
@@ -216,5 +241,29 @@ fn Simulation.review_mute(edit self, end: End) {
 
   @link(end).has_timer = false
   @mute_count -= 1
+  @record_news(end, :unmuted(@neighbor(end).number))
   @note_news(end)
+}
+
+fn Simulation.record(edit self, take happening: Happening) {
+  if @is_recording { @entries.push(Entry { time: @now, happening }) }
+}
+
+fn Simulation.record_news(edit self, end: End, take news: News) {
+  @record(:news(end.network, news))
+}
+
+fn Simulation.record_penalty(edit self, end: End, before: History) {
+  after = @neighbor(end).flaps
+  if after != before {
+    @record_news(end, :penalized(@neighbor(end).number, after.peak))
+  }
+}
+
+fn Simulation.record_choice(edit self, network: NetworkId) {
+  edit node = @nodes[network]
+  route = node.router.route_for(node.router.choose(@now))
+  if route == node.recorded_route { return }
+  node.recorded_route = route
+  @record(:news(network, :chose(route)))
 }

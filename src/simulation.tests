@@ -3,7 +3,12 @@ import ./ticking
 import ./worlds
 
 fn simulate_text(text: Str, stop: Stop = :when_quiet) -> Simulation {
-  run(scenario.parse(text), addr.parse_net(worlds.block) else panic("it's a block"), stop)
+  run(
+    scenario.parse(text),
+    addr.parse_net(worlds.block) else panic("it's a block"),
+    stop,
+    is_recording: true,
+  )
 }
 
 // The path of each network that has one.
@@ -63,13 +68,37 @@ test "in the middle of a script, every route and mute is as the ticking model sa
   script = world.random_script(edit rng)
   moment = rng.below(script.end + 100)
   simulation = simulate_text(world.text() + script.text(), :at(moment))
-  model = ticking.run(world, script, moment)
-  expect simulation.paths() == model.paths()
+  model = ticking.run(world, script, moment)[moment]
+  expect simulation.paths() == model.paths
   for node in simulation.nodes.items {
     for neighbor in node.router.neighbors {
       expect node.router.is_muted(neighbor, moment)
-        == model.is_muted(node.router.number, neighbor.number)
+        == model.muted.has((neighbor.number, node.router.number))
     }
+  }
+}
+
+test "the journal has each change of route and each mute, at the model's millisecond" (seed: u64) {
+  var rng = random.new(seed)
+  world = worlds.random_world(edit rng)
+  script = world.random_script(edit rng)
+  simulation = simulate_text(world.text() + script.text(), :at(script.end + 200))
+  var replayed = ticking.Snapshot {}
+  for now, snapshot in ticking.run(world, script, simulation.now) {
+    for entry in simulation.entries {
+      if entry.time != now { continue }
+      :news(network, news) = entry.happening else continue
+      number = simulation.router(network).number
+      match news {
+        :chose(some(route)) => replayed.paths[number] = route.hops.value
+        :chose(none) => expect replayed.paths.swap_remove(number) is not none
+        :muted(from) => expect replayed.muted.add((from, number))
+        :unmuted(from) => expect replayed.muted.swap_remove((from, number))
+        :heard(..) | :penalized(..) => {}
+      }
+    }
+
+    expect replayed == snapshot
   }
 }
 

@@ -17,11 +17,14 @@ data Channel {
   is_muted: Bool = false,
 }
 
-// The channels' keys are (sender, receiver).
-pub type Model { world: World, script: Script, channels: Map<(u32, u32), Channel> = Map() }
+// Each network's path, and the muted channels, at the end of one millisecond.
+pub data Snapshot { paths: Map<u32, List<u32>> = Map(), muted: Set<(u32, u32)> = Set() }
 
-pub fn run(world: World, script: Script, until: Int) -> Model {
-  var model = Model { world, script }
+// The channels' keys are (sender, receiver).
+type Model { world: World, script: Script, channels: Map<(u32, u32), Channel> = Map() }
+
+pub fn run(world: World, script: Script, until: Int) -> List<Snapshot> {
+  var model = Model { world, script }, snapshots = List<Snapshot>()
   for tie in world.ties {
     model.channels[(tie.a, tie.b)] = Channel {}
     model.channels[(tie.b, tie.a)] = Channel {}
@@ -38,16 +41,15 @@ pub fn run(world: World, script: Script, until: Int) -> Model {
       model.send(now)
       if not model.channels.any((_, channel) => channel.has_due_letter(now)) { break }
     }
+
+    muted = Set.of(model.channels.filter((_, channel) => channel.is_muted).keys())
+    snapshots.push(Snapshot { paths: model.paths(), muted })
   }
 
-  model
+  snapshots
 }
 
-pub fn Model.is_muted(self, network: u32, neighbor: u32) -> Bool {
-  (@channels.get((neighbor, network)) else panic("they're neighbors")).is_muted
-}
-
-pub fn Model.paths(self) -> Map<u32, List<u32>> {
+fn Model.paths(self) -> Map<u32, List<u32>> {
   var paths = Map<u32, List<u32>>()
   for owner in @world.owners { paths[owner] = [owner] }
   for (from, to), channel in @channels {
