@@ -170,3 +170,22 @@ test "a reader that goes away ends the tool with 141" with scenarios {
     expect process.wait_for_exit(1m) == 141
   })
 }
+
+// Changes one byte of a valid scenario, or cuts it there.
+test "a damaged scenario is run or refused, and never crashes or hangs" (
+  position: u16,
+  new_byte: u8?,
+) with scenarios {
+  var input = concat(["muting mute 900 reuse 50 half-life 1m\n", flapping_example])
+  index = Int(position) % input.size
+  if new_byte is some(byte) { input[index] = byte } else { input.truncate(index) }
+  with_tool(() => {
+    outcome = run_command("explain - --settled", input: input)
+    if outcome.exit_code == 0 {
+      expect outcome.stderr == "" and outcome.stdout.contains("owns the block")
+    } else {
+      expect outcome.exit_code == 2 and outcome.stdout == ""
+      expect outcome.stderr.starts_with("routes: ") and outcome.stderr.lines().size == 1
+    }
+  })
+}

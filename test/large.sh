@@ -1,0 +1,46 @@
+#!/bin/sh
+# Runs the built program, $PROGRAM, on scenarios that are large or that invite a storm of messages.
+set -eu
+
+# 20,000 networks. Each but the first pays one or two earlier ones, and the owner's sessions flap.
+awk 'BEGIN {
+  n = 20000
+  for (i = 1; i <= n; i++) print "network", i
+  print "block 192.0.2.0/24 at", n
+  for (i = 2; i <= n; i++) {
+    print "customer", i, "of", int(i / 2)
+    if (i >= 6) print "customer", i, "of", int(i / 3)
+    if (i >= 6 && i % 2) print "peer", i, "with", i - 1
+    print "at 0s delay", i, int(i / 2), (i * 37 % 200 + 1) "ms"
+  }
+  for (minute = 1; minute <= 6; minute++) {
+    verb = minute % 2 ? "drop" : "restore"
+    print "at", minute "m", verb, n, int(n / 2)
+    print "at", minute "m", verb, n, int(n / 3)
+  }
+}' > wide
+
+# The owner's providers have muted it, so at first only the owner has a route, and later all do.
+"$PROGRAM" show wide > out
+[ "$(grep -c 'no route' out)" = 19999 ]
+"$PROGRAM" explain wide --settled > out
+[ "$(grep -c '^  won' out)" = 19999 ]
+"$PROGRAM" log wide -n 10000 > out
+grep -q "mutes 20000's route" out
+
+# 60 levels of two providers each give 2^60 paths, which must not all be tried after a failure.
+awk 'BEGIN {
+  for (i = 1; i <= 123; i++) print "network", i
+  print "block 192.0.2.0/24 at 123\nmuting off\ncustomer 123 of 1\ncustomer 1 of 3\ncustomer 1 of 4"
+  for (i = 3; i <= 120; i++) {
+    above = i + 1 + i % 2
+    print "customer", i, "of", above
+    print "customer", i, "of", above + 1
+  }
+  print "at 1m drop 123 1"
+}' > ladder
+
+"$PROGRAM" show ladder --at 59s > out
+[ "$(grep -c 'via customer' out)" = 121 ]
+"$PROGRAM" show ladder > out
+[ "$(grep -c 'no route' out)" = 122 ]
