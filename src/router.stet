@@ -169,6 +169,8 @@ pub fn Router.choose(self, now: Millis) -> Choice {
   var best: (Size, Merit)? = none
   for index, neighbor in @neighbors {
     invariant if best is some((at, leader)) { at < index and @merit(@neighbors[at], now) == leader }
+
+    // No usable route so far beats the leader. That carries over because the ranking is transitive.
     invariant every rival in @neighbors[..index] {
       if @merit(rival, now) is some(merit) {
         best is some((_, leader)) and not policy.is_better(merit, leader)

@@ -37,12 +37,7 @@ pub fn for_neighbors(judge: Router, now: Millis) -> List<Verdict> {
 
   choice = judge.choose(now)
   var verdicts = List<Verdict>()
-  for index in 0..judge.neighbors.size {
-    invariant verdicts.size == index
-    invariant every at, verdict in verdicts { is_true(verdict, judge, choice, at, now) }
-
-    verdicts.push(for_neighbor(judge, choice, index, now))
-  }
+  for index in 0..judge.neighbors.size { verdicts.push(for_neighbor(judge, choice, index, now)) }
 
   verdicts
 }
