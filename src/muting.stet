@@ -42,6 +42,7 @@ pub fn History.is_muted(self, settings: Settings, now: Millis) -> Bool {
 
 pub fn History.after_flap(self, settings: Settings, now: Millis, cost: u32) -> History {
   require now >= @last_flap
+  claim result.last_flap == now
   claim result.penalty(settings, now)
     == min(@penalty(settings, now) + cost * point, settings.ceiling * point)
 

@@ -68,6 +68,28 @@ pub fn Router.add_neighbor(edit self, number: Number, role: Role) -> Size {
   @neighbors.size - 1
 }
 
+// **Flaps cost, and nothing else does.** Losing a route costs a withdrawal, whatever the cause, and
+// a new path in its place costs a change.
+spec fn is_charged_rightly(
+  settings: Settings,
+  before: Neighbor,
+  after: Neighbor,
+  now: Millis,
+) -> Bool {
+  cost: Int = match (before.heard, after.heard) {
+    (:accepted(was), :accepted(route)) => if route == was { 0 } else { settings.change_cost }
+    (:accepted(_), _) => settings.withdrawal_cost
+    else => 0
+  }
+
+  if cost == 0 { return after.flaps == before.flaps }
+  total = before.flaps.penalty(settings, now) + cost * muting.point
+  after.flaps.last_flap == now
+    and after.flaps.penalty(settings, now) == min(total, settings.ceiling * muting.point)
+    and after.flaps.is_muted(settings, now)
+      == (before.flaps.is_muted(settings, now) or total > settings.mute_above * muting.point)
+}
+
 // Takes in a neighbor's advertisement or withdrawal. Even a rejected path replaces the neighbor's
 // earlier one, since the neighbor no longer uses that.
 pub fn Router.receive(edit self, from: Size, route: Route?, now: Millis) {
@@ -77,6 +99,8 @@ pub fn Router.receive(edit self, from: Size, route: Route?, now: Millis) {
     some(path) if path.hops.has(@number) => @neighbors[from].heard == :rejected(path)
     some(path) => @neighbors[from].heard == :accepted(path)
   }
+
+  claim is_charged_rightly(@settings, (old @neighbors)[from], @neighbors[from], now)
 
   heard: Heard = match route {
     none => :nothing
@@ -102,6 +126,7 @@ fn Neighbor.hear(edit self, take heard: Heard, settings: Settings, now: Millis) 
 // Both ends of a dropped session forget what they told each other.
 pub fn Router.drop_session(edit self, index: Size, now: Millis) {
   claim not @neighbors[index].is_up and @neighbors[index].told is none
+  claim is_charged_rightly(@settings, (old @neighbors)[index], @neighbors[index], now)
 
   edit neighbor = @neighbors[index]
   neighbor.hear(:nothing, @settings, now)
