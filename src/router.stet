@@ -42,6 +42,9 @@ pub type Router {
   // Nothing that was learned over a session outlasts it.
   claim every neighbor in @neighbors { neighbor.is_up or neighbor.heard is :nothing }
 
+  // No method, including any that's added later, changes who the router or its neighbors are.
+  claim every method { keeps_identities(old self, self) }
+
   // Only time lowers a penalty or ends a mute. No message does, and nor does dropping or restoring
   // a session.
   claim every method {
@@ -49,6 +52,24 @@ pub type Router {
       index < @neighbors.size and keeps_mute(@settings, before.flaps, @neighbors[index].flaps)
     }
   }
+
+spec fn keeps_identities(before: Router, after: Router) -> Bool {
+  after.number == before.number
+    and after.owns_block == before.owns_block
+    and after.settings == before.settings
+    and after.neighbors.size >= before.neighbors.size
+    and every index, neighbor in before.neighbors {
+      after.neighbors[index].number == neighbor.number
+        and after.neighbors[index].role == neighbor.role
+    }
+}
+
+// Whether the router has no new neighbor, and all but this one are as they were.
+spec fn changes_only(changed: Int, before: Router, after: Router) -> Bool {
+  after.neighbors.size == before.neighbors.size and every index, neighbor in before.neighbors {
+    index == changed or after.neighbors[index] == neighbor
+  }
+}
 
 spec fn keeps_mute(settings: Settings, before: History, after: History) -> Bool {
   if after == before { return true }
@@ -59,11 +80,17 @@ spec fn keeps_mute(settings: Settings, before: History, after: History) -> Bool 
 }
 
 pub fn Router.new(number: Number, owns_block: Bool, settings: Settings) -> Router {
+  claim result.number == number and result.owns_block == owns_block and result.settings == settings
+  claim result.neighbors.is_empty()
+
   Router { number, owns_block, settings }
 }
 
 // Returns the new neighbor's index.
 pub fn Router.add_neighbor(edit self, number: Number, role: Role) -> Size {
+  claim result == (old @neighbors).size
+  claim @neighbors == old @neighbors + [Neighbor { number, role }]
+
   @neighbors.push(Neighbor { number, role })
   @neighbors.size - 1
 }
@@ -101,6 +128,8 @@ pub fn Router.receive(edit self, from: Size, route: Route?, now: Millis) {
   }
 
   claim is_charged_rightly(@settings, (old @neighbors)[from], @neighbors[from], now)
+  claim @neighbors[from].is_up and @neighbors[from].told == (old @neighbors)[from].told
+  claim changes_only(from, old self, self)
 
   heard: Heard = match route {
     none => :nothing
@@ -127,6 +156,7 @@ fn Neighbor.hear(edit self, take heard: Heard, settings: Settings, now: Millis) 
 pub fn Router.drop_session(edit self, index: Size, now: Millis) {
   claim not @neighbors[index].is_up and @neighbors[index].told is none
   claim is_charged_rightly(@settings, (old @neighbors)[index], @neighbors[index], now)
+  claim changes_only(index, old self, self)
 
   edit neighbor = @neighbors[index]
   neighbor.hear(:nothing, @settings, now)
@@ -134,7 +164,12 @@ pub fn Router.drop_session(edit self, index: Size, now: Millis) {
   neighbor.is_up = false
 }
 
-pub fn Router.restore_session(edit self, index: Size) { @neighbors[index].is_up = true }
+pub fn Router.restore_session(edit self, index: Size) {
+  claim @neighbors[index] == Neighbor { ..(old @neighbors)[index], is_up: true }
+  claim changes_only(index, old self, self)
+
+  @neighbors[index].is_up = true
+}
 
 pub fn Router.is_muted(self, neighbor: Neighbor, now: Millis) -> Bool {
   neighbor.flaps.is_muted(@settings, now)
