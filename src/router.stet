@@ -39,8 +39,9 @@ pub type Router {
     if neighbor.heard is :rejected(route) { route.hops.has(@number) }
   }
 
-  // Nothing that was learned over a session outlasts it.
+  // Nothing that was learned or offered over a session outlasts it.
   claim every neighbor in @neighbors { neighbor.is_up or neighbor.heard is :nothing }
+  claim every neighbor in @neighbors { neighbor.is_up or neighbor.told is none }
 
   // No method, including any that's added later, changes who the router or its neighbors are.
   claim every method { keeps_identities(old self, self) }
@@ -281,6 +282,12 @@ spec fn is_right_offer(router: Router, to: Neighbor, offer: Route?, now: Millis)
   }
 }
 
+spec fn has_one_each(updates: [Update]) -> Bool {
+  every i in 0..updates.size {
+    every j in 0..i { updates[i].to != updates[j].to }
+  }
+}
+
 fn Router.pending_updates(self, now: Millis) -> List<Update> {
   claim every update in result {
     update.to < @neighbors.size and is_right_offer(self, @neighbors[update.to], update.route, now)
@@ -291,10 +298,15 @@ fn Router.pending_updates(self, now: Millis) -> List<Update> {
       or any update in result { update.to == index }
   }
 
+  claim has_one_each(result)
+  claim every update in result { update.route != @neighbors[update.to].told }
+
   choice = @choose(now)
   route = @route_for(choice)
   var updates = List<Update>()
   for to, neighbor in @neighbors {
+    invariant every update in updates { update.to < to }
+
     offer = if @may_offer(choice, neighbor) { route } else { none }
     if offer != neighbor.told { updates.push(Update { to, route: offer }) }
   }
@@ -316,6 +328,26 @@ pub fn Router.announce(edit self, now: Millis) -> List<Update> {
       or any update in result { update.to == index }
   }
 
+  // The record of what each neighbor was told changes by its update, and in no other way.
+  claim every update in result { @neighbors[update.to].told == update.route }
+  claim every index, before in old @neighbors {
+    @neighbors[index].told == before.told or any update in result { update.to == index }
+  }
+
+  // So that record ends up as the right offer, and nothing else about the neighbor changes.
+  claim @neighbors.size == (old @neighbors).size
+  claim every index, before in old @neighbors {
+    is_right_offer(old self, before, @neighbors[index].told, now)
+  }
+
+  claim every index, before in old @neighbors {
+    @neighbors[index] == Neighbor { ..before, told: @neighbors[index].told }
+  }
+
+  // Nobody gets two updates, or is told what it already knows.
+  claim has_one_each(result)
+  claim every update in result { update.route != (old @neighbors)[update.to].told }
+
   // **Nobody carries traffic for free.** A route that goes to a peer or a provider is the router's
   // own, or has a customer as its next hop.
   claim every update in result {
@@ -329,6 +361,14 @@ pub fn Router.announce(edit self, now: Millis) -> List<Update> {
   }
 
   updates = @pending_updates(now)
-  for update in updates { @neighbors[update.to].told = update.route }
+  for done, update in updates {
+    invariant every sent in updates[..done] { @neighbors[sent.to].told == sent.route }
+    invariant every index, before in old @neighbors {
+      @neighbors[index].told == before.told or any sent in updates { sent.to == index }
+    }
+
+    @neighbors[update.to].told = update.route
+  }
+
   updates
 }
