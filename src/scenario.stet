@@ -27,6 +27,19 @@ pub type Scenario {
   by_name: Map<Text, NetworkId> = Map(),
   by_ends: Map<(NetworkId, NetworkId), SessionId> = Map(),
 }
+  // A number or a name finds the network that has it, so no two networks share a number.
+  claim every index, network in @networks {
+    @by_number.get(network.number) is some(id) and Int(id) == index
+  }
+
+  claim every number, id in @by_number { @networks.get(Int(id))?.number == number }
+  claim every name, id in @by_name { @networks.get(Int(id)) is some(found) and found.name == name }
+
+  // A session joins two different networks, and is the only one between them.
+  claim every session in @sessions { session.first != session.second }
+  claim every index, session in @sessions {
+    @by_ends.get(in_order(session.first, session.second)) is some(id) and Int(id) == index
+  }
 
 pub data Mistake { message: Text }
 pub data BadLine { number: Int, message: Text }
@@ -43,8 +56,15 @@ pub fn parse(text: Str) -> Scenario {
   scenario
 }
 
+spec fn is_called(scenario: Scenario, id: NetworkId, word: Str) -> Bool {
+  scenario.networks.get(Int(id)) is some(network)
+    and (network.name == word or (word.to_u64() is some(number) and number == network.number))
+}
+
 // Finds a network by its name or its number.
 pub fn Scenario.find(self, word: Str) -> NetworkId? {
+  claim if result is some(id) { is_called(self, id, word) }
+
   if to_u32(word) is some(number) { @by_number.get(number) } else { @by_name.get(word) }
 }
 
@@ -55,7 +75,31 @@ pub fn Scenario.name_of(self, number: Number) -> Str {
 
 pub fn Scenario.settings(self) -> muting.Settings { @given_settings else muting.Settings {} }
 
+// Whether there's just one new session, in which `first` has this role toward `second`.
+spec fn adds_session(
+  before: Scenario,
+  after: Scenario,
+  first: Str,
+  role: Role,
+  second: Str,
+) -> Bool {
+  after.sessions.last() is some(added)
+    and after.sessions == before.sessions + [added]
+    and is_called(after, added.first, first)
+    and is_called(after, added.second, second)
+    and added.role == role
+}
+
 fn Scenario.add(edit self, words: [Str]) {
+  // A relationship is recorded the way round that it's written, and no other line makes one.
+  claim if succeeds {
+    match words {
+      ["customer", payer, "of", paid] => adds_session(old self, self, payer, :customer, paid)
+      ["peer", first, "with", second] => adds_session(old self, self, first, :peer, second)
+      else => @sessions == old @sessions
+    }
+  }
+
   match words {
     [] => {}
     ["network", number] => @add_network(number, none)
