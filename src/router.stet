@@ -54,7 +54,7 @@ pub type Router {
     }
   }
 
-spec fn keeps_identities(before: Router, after: Router) -> Bool {
+pub spec fn keeps_identities(before: Router, after: Router) -> Bool {
   after.number == before.number
     and after.owns_block == before.owns_block
     and after.settings == before.settings

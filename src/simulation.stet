@@ -1,5 +1,7 @@
 // A simulated network: it carries the routers' messages about one block, and keeps the time.
 // Blocks don't affect each other, so each has a simulation of its own.
+part wiring
+
 import addr
 import ./clock { Millis }
 import ./journal { Entry, Happening, News }
@@ -7,7 +9,7 @@ import ./muting { History }
 import ./policy
 import ./route { Route }
 import ./router { Neighbor, Router, Update }
-import ./scenario { NetworkId, Scenario, SessionId, Step }
+import ./scenario { NetworkId, Scenario, Session, SessionId, Step }
 
 const default_delay: Millis = 10
 
@@ -60,6 +62,8 @@ pub type Simulation {
   is_recording: Bool,
   pub readonly entries: List<Entry> = [],
 }
+  // Once the sessions are connected, nothing that happens in a run changes who is what to whom.
+  claim every method except [connect, introduce, link] { has_same_wiring(old self, self) }
 
 pub fn run(
   scenario: Scenario,
@@ -67,6 +71,17 @@ pub fn run(
   stop: Stop,
   is_recording: Bool = false,
 ) -> Simulation {
+  // **The listed roles.** Routers have just the neighbors that the scenario lists, in those roles.
+  claim if succeeds { has_listed_routers(result, scenario, block) }
+  claim if succeeds {
+    every id, session in scenario.sessions { is_connected(result, id, session) }
+  }
+
+  claim if succeeds { has_no_stray_link(result) }
+
+  // So a neighbor's number can always break a tie, as a true verdict needs.
+  claim if succeeds { has_distinct_neighbors(result) }
+
   var simulation = Simulation.new(scenario, block, is_recording)
   simulation.play_moment()
   while simulation.next_moment(stop) is some(moment) {
@@ -87,6 +102,11 @@ pub fn Simulation.far_end(self, end: End) -> End { @link(end).far_end }
 pub fn Simulation.next_arrival(self, end: End) -> Millis? { @link(end).inbox.first()?.arrives }
 
 fn Simulation.new(scenario: Scenario, block: addr.Net, is_recording: Bool) -> Simulation {
+  claim has_listed_routers(result, scenario, block)
+  claim every id, session in scenario.sessions { is_connected(result, id, session) }
+  claim has_no_stray_link(result)
+  claim has_distinct_neighbors(result)
+
   owners = scenario.owners.get(block) else panic("the block is one of the scenario's")
   var nodes = SideTable<NetworkId, Node>.new()
   for id: NetworkId, network in scenario.networks {
@@ -102,14 +122,23 @@ fn Simulation.new(scenario: Scenario, block: addr.Net, is_recording: Bool) -> Si
 
   for step in scenario.script { simulation.schedule(step.time, :perform(step)) }
   for id: SessionId, session in scenario.sessions {
-    first = simulation.introduce(session.first, session.second, policy.opposite(session.role))
-    second = simulation.introduce(session.second, session.first, session.role)
-    simulation.nodes[session.first].links.push(Link { session: id, far_end: second })
-    simulation.nodes[session.second].links.push(Link { session: id, far_end: first })
-    simulation.wires.push(Wire { ends: [first, second] })
+    invariant simulation.wires.items.size == Int(id)
+    invariant has_listed_routers(simulation, scenario, block)
+    invariant has_no_stray_link(simulation)
+    invariant every done in 0..Int(id) { is_connected(simulation, done, scenario.sessions[done]) }
+
+    simulation.connect(id, session)
   }
 
   simulation
+}
+
+fn Simulation.connect(edit self, id: SessionId, session: Session) {
+  first = @introduce(session.first, session.second, policy.opposite(session.role))
+  second = @introduce(session.second, session.first, session.role)
+  @nodes[session.first].links.push(Link { session: id, far_end: second })
+  @nodes[session.second].links.push(Link { session: id, far_end: first })
+  @wires.push(Wire { ends: [first, second] })
 }
 
 fn Simulation.introduce(edit self, network: NetworkId, other: NetworkId, role: policy.Role) -> End {
