@@ -3,9 +3,14 @@ import random
 import ./worlds
 
 // The explanation's lines, with each run of spaces as one.
-fn explained(text: Str, network: u32, stop: simulation.Stop = :when_quiet) -> List<Text> {
+fn explained(
+  text: Str,
+  network: u32,
+  stop: simulation.Stop = :when_quiet,
+  prefix: Str = worlds.block,
+) -> List<Text> {
   listed = scenario.parse(text)
-  outcome = simulation.run(listed, addr.parse_net(worlds.block) else panic("it's a block"), stop)
+  outcome = simulation.run(listed, addr.parse_net(prefix) else panic("it's a block"), stop)
   network_text(listed, outcome, listed.find("{network}") else panic("it's listed"))
     .lines()
     .map(line => line.words().list().join(" "))
@@ -67,8 +72,9 @@ test "at any moment, each neighbor has one row, and at most one wins" (seed: u64
   world = worlds.random_world(edit rng)
   script = world.random_script(edit rng)
   stop: simulation.Stop = :at(rng.below(script.end + 100))
+  block = world.random_block(edit rng)
   for network in world.numbers {
-    lines = explained(world.text() + script.text(), network, stop)
+    lines = explained(world.text() + script.text(), network, stop, block.prefix)
     rows =
       lines[1..].filter(line => not line.starts_with("penalty") and not line.starts_with("an "))
     expect rows.size == world.neighbors(network).size
@@ -80,7 +86,8 @@ test "at any moment, each neighbor has one row, and at most one wins" (seed: u64
 test "what's said of a silent neighbor agrees with the model" (seed: u64) {
   var rng = random.new(seed)
   world = worlds.random_world(edit rng)
-  paths = world.settled_paths()
+  block = world.random_block(edit rng)
+  paths = world.settled_paths(block)
   roles = ["customer", "peer", "provider"]
   for network in world.numbers {
     var expected = List<Text>()
@@ -96,7 +103,7 @@ test "what's said of a silent neighbor agrees with the model" (seed: u64) {
       }
     }
 
-    lines = explained(world.text(), network, :when_settled)
+    lines = explained(world.text(), network, :when_settled, block.prefix)
     expect lines.filter(line => line.starts_with("none")).sorted() == expected.sorted()
   }
 }

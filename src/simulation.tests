@@ -2,13 +2,9 @@ import random
 import ./ticking
 import ./worlds
 
-fn simulate_text(text: Str, stop: Stop = :when_quiet) -> Simulation {
-  run(
-    scenario.parse(text),
-    addr.parse_net(worlds.block) else panic("it's a block"),
-    stop,
-    is_recording: true,
-  )
+fn simulate_text(text: Str, stop: Stop = :when_quiet, prefix: Str = worlds.block) -> Simulation {
+  block = addr.parse_net(prefix) else panic("it's a block")
+  run(scenario.parse(text), block, stop, is_recording: true)
 }
 
 // The path of each network that has one.
@@ -38,7 +34,10 @@ test "a customer doesn't carry traffic between its two providers" {
 test "routes settle where the model says" (seed: u64) {
   var rng = random.new(seed)
   world = worlds.random_world(edit rng)
-  expect simulate_text(world.text(), :when_settled).paths() == world.settled_paths()
+  for block in world.blocks {
+    expect simulate_text(world.text(), :when_settled, block.prefix).paths()
+      == world.settled_paths(block)
+  }
 }
 
 test "after any drops and delays, routes settle as if the lost sessions had never been" (
@@ -47,17 +46,20 @@ test "after any drops and delays, routes settle as if the lost sessions had neve
   var rng = random.new(seed)
   world = worlds.random_world(edit rng)
   script = world.random_script(edit rng)
-  expect simulate_text(world.text() + script.text(), :when_settled).paths()
-    == world.after(script).settled_paths()
+  for block in world.blocks {
+    expect simulate_text(world.text() + script.text(), :when_settled, block.prefix).paths()
+      == world.after(script).settled_paths(block)
+  }
 }
 
 test "at no moment does a path go unpaid or use a session that was never listed" (seed: u64) {
   var rng = random.new(seed)
   world = worlds.random_world(edit rng)
   script = world.random_script(edit rng)
-  for _, path in simulate_text(world.text() + script.text(), :at(rng.below(script.end + 50)))
-      .paths() {
-    expect world.pays_its_way(path) and world.owners.has(path[path.size - 1])
+  block = world.random_block(edit rng)
+  moment = rng.below(script.end + 50)
+  for _, path in simulate_text(world.text() + script.text(), :at(moment), block.prefix).paths() {
+    expect world.pays_its_way(path) and block.owners.has(path[path.size - 1])
     for i in 1..path.size { expect world.neighbors(path[i]).has(path[i - 1]) }
   }
 }
@@ -67,8 +69,9 @@ test "in the middle of a script, every route and mute is as the ticking model sa
   world = worlds.random_world(edit rng)
   script = world.random_script(edit rng)
   moment = rng.below(script.end + 100)
-  simulation = simulate_text(world.text() + script.text(), :at(moment))
-  model = ticking.run(world, script, moment)[moment]
+  block = world.random_block(edit rng)
+  simulation = simulate_text(world.text() + script.text(), :at(moment), block.prefix)
+  model = ticking.run(world, block, script, moment)[moment]
   expect simulation.paths() == model.paths
   for node in simulation.nodes.items {
     for neighbor in node.router.neighbors {
@@ -82,9 +85,10 @@ test "the journal has each change of route and each mute, at the model's millise
   var rng = random.new(seed)
   world = worlds.random_world(edit rng)
   script = world.random_script(edit rng)
-  simulation = simulate_text(world.text() + script.text(), :at(script.end + 200))
+  block = world.random_block(edit rng)
+  simulation = simulate_text(world.text() + script.text(), :at(script.end + 200), block.prefix)
   var replayed = ticking.Snapshot {}
-  for now, snapshot in ticking.run(world, script, simulation.now) {
+  for now, snapshot in ticking.run(world, block, script, simulation.now) {
     for entry in simulation.entries {
       if entry.time != now { continue }
       :news(network, news) = entry.happening else continue

@@ -1,6 +1,6 @@
 // A slow model of a whole run, which visits every millisecond and has no timers. It follows the
 // spec and NOTES.md, and calls none of the program's code.
-import ./worlds { Script, World }
+import ./worlds { Block, Script, World }
 
 // An empty path is a withdrawal, or no route.
 data Letter { due: Int, path: List<u32> }
@@ -21,10 +21,15 @@ data Channel {
 pub data Snapshot { paths: Map<u32, List<u32>> = Map(), muted: Set<(u32, u32)> = Set() }
 
 // The channels' keys are (sender, receiver).
-type Model { world: World, script: Script, channels: Map<(u32, u32), Channel> = Map() }
+type Model {
+  world: World,
+  block: Block,
+  script: Script,
+  channels: Map<(u32, u32), Channel> = Map(),
+}
 
-pub fn run(world: World, script: Script, until: Int) -> List<Snapshot> {
-  var model = Model { world, script }, snapshots = List<Snapshot>()
+pub fn run(world: World, block: Block, script: Script, until: Int) -> List<Snapshot> {
+  var model = Model { world, block, script }, snapshots = List<Snapshot>()
   for tie in world.ties {
     model.channels[(tie.a, tie.b)] = Channel {}
     model.channels[(tie.b, tie.a)] = Channel {}
@@ -32,7 +37,9 @@ pub fn run(world: World, script: Script, until: Int) -> List<Snapshot> {
 
   for now in 0..=until {
     for _, edit channel in model.channels {
-      if channel.is_muted and channel.faded(script, now) < 750_000_000 { channel.is_muted = false }
+      if script.muting is some(muting) and channel.faded(script, now) < muting.reuse * 1_000_000 {
+        channel.is_muted = false
+      }
     }
 
     model.follow_script(now)
@@ -51,9 +58,9 @@ pub fn run(world: World, script: Script, until: Int) -> List<Snapshot> {
 
 fn Model.paths(self) -> Map<u32, List<u32>> {
   var paths = Map<u32, List<u32>>()
-  for owner in @world.owners { paths[owner] = [owner] }
+  for owner in @block.owners { paths[owner] = [owner] }
   for (from, to), channel in @channels {
-    if channel.held.is_empty() or channel.is_muted or @world.owners.has(to) { continue }
+    if channel.held.is_empty() or channel.is_muted or @block.owners.has(to) { continue }
     path = [to] + channel.held
     if paths.get(to) is some(rival)
         and (@world.cost(to, rival[1]), rival.size, rival[1])
@@ -116,10 +123,12 @@ fn Channel.faded(self, script: Script, now: Int) -> Int {
 
 fn Channel.hold(edit self, path: [u32], script: Script, now: Int) {
   if script.muting is some(muting) and not @held.is_empty() and path != @held {
-    cost = if path.is_empty() { 1000 } else { 500 }
-    @penalty = min(@faded(script, now) + cost * 1_000_000, muting.ceiling * 1_000_000)
-    @penalized_at = now
-    if @penalty > muting.mute * 1_000_000 { @is_muted = true }
+    cost = if path.is_empty() { muting.withdrawal } else { muting.change }
+    if cost > 0 {
+      @penalty = min(@faded(script, now) + cost * 1_000_000, muting.ceiling * 1_000_000)
+      @penalized_at = now
+      if @penalty > muting.mute * 1_000_000 { @is_muted = true }
+    }
   }
 
   @held = copy path

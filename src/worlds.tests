@@ -3,12 +3,15 @@
 import random
 
 pub const block: Str = "192.0.2.0/24"
+const prefixes: List<Text> = [block, "192.0.2.0/25", "0.0.0.0/0", "2001:db8::/32"]
 
 // Unless they're peers, `a` is the customer of `b`.
 pub data Tie { a: u32, b: u32, are_peers: Bool }
-pub data World { numbers: List<u32>, owners: List<u32>, ties: List<Tie> }
+pub data Block { prefix: Text, owners: List<u32> }
+pub data World { numbers: List<u32>, blocks: List<Block>, ties: List<Tie> }
 
-// A world may be in several pieces, have rings of customers, and have two owners of its block.
+// A world may be in several pieces, and have rings of customers. Its blocks may overlap, and have
+// two owners each.
 pub fn random_world(edit rng: random.Rng) -> World {
   var numbers = List.filled_by(2 + rng.below(7), i => u32(i + 1))
   rng.shuffle(edit numbers)
@@ -25,13 +28,23 @@ pub fn random_world(edit rng: random.Rng) -> World {
   }
 
   rng.shuffle(edit ties)
-  World { owners: rng.sample(numbers, if rng.chance(0.2) { 2 } else { 1 }), numbers, ties }
+  var blocks = List<Block>()
+  for prefix in rng.sample(prefixes, 1 + rng.below(3)) {
+    blocks.push(Block { prefix, owners: rng.sample(numbers, if rng.chance(0.2) { 2 } else { 1 }) })
+  }
+
+  World { numbers, blocks, ties }
 }
+
+pub fn World.random_block(self, edit rng: random.Rng) -> Block { @blocks[rng.below(@blocks.size)] }
 
 pub fn World.text(self) -> Text {
   var text = ""
   for number in @numbers { text.add("network {number}\n") }
-  for owner in @owners { text.add("block {block} at {owner}\n") }
+  for listed in @blocks {
+    for owner in listed.owners { text.add("block {listed.prefix} at {owner}\n") }
+  }
+
   for tie in @ties {
     text.add(
       if tie.are_peers { "peer {tie.a} with {tie.b}\n" } else { "customer {tie.a} of {tie.b}\n" }
@@ -42,12 +55,58 @@ pub fn World.text(self) -> Text {
 }
 
 pub type Act = drop | restore | delay(Int)
-pub data Cue { time: Int, tie: Tie, act: Act }
+pub data Cue { time: Int, tie: Tie, act: Act, names_b_first: Bool }
 
-// The figures that the muting line sets. The rest are the usual ones.
-pub data Muting { mute: Int, ceiling: Int, half_life: Int }
+// The defaults are README.md's.
+pub data Muting {
+  withdrawal: Int = 1000,
+  change: Int = 500,
+  mute: Int = 2000,
+  reuse: Int = 750,
+  ceiling: Int = 12_000,
+  half_life: Int = 900_000,
+}
 
-// `end` is the time of the last cue.
+// A flap may be free, or pass the ceiling at once. Round figures make a penalty land exactly on a
+// threshold, and the two thresholds meet.
+fn random_muting(edit rng: random.Rng) -> Muting {
+  if rng.chance(0.1) { return Muting {} }
+  half_life = if rng.chance(0.2) { 900_000 } else { 1 + rng.below(100) }
+  unit = if rng.chance(0.5) { 250 } else { 1 }
+  reuse = unit + random_multiple(edit rng, unit, 1000)
+  mute = reuse + random_multiple(edit rng, unit, 1000)
+  Muting {
+    withdrawal: random_multiple(edit rng, unit, 2500),
+    change: random_multiple(edit rng, unit, 1500),
+    mute,
+    reuse,
+    ceiling: mute + unit + random_multiple(edit rng, unit, 2000),
+    half_life,
+  }
+}
+
+fn random_multiple(edit rng: random.Rng, unit: Int, below: Int) -> Int {
+  unit * rng.below(below / unit)
+}
+
+// This leaves out each figure that's the default.
+fn Muting.text(self) -> Text {
+  given = @figures().filter(figure => not Muting {}.figures().has(figure))
+  if given.is_empty() { "" } else { "muting {given.join(" ")}\n" }
+}
+
+fn Muting.figures(self) -> List<Text> {
+  [
+    "withdrawal {@withdrawal}",
+    "change {@change}",
+    "mute {@mute}",
+    "reuse {@reuse}",
+    "ceiling {@ceiling}",
+    "half-life {@half_life}ms",
+  ]
+}
+
+// The cues are in the order of their lines, and `end` is the time of the latest.
 pub data Script { muting: Muting?, cues: List<Cue>, end: Int }
 
 // Cues come about as often as messages arrive, so they often meet some on their way. With a short
@@ -63,23 +122,21 @@ pub fn World.random_script(self, edit rng: random.Rng) -> Script {
       else => :restore
     }
 
-    cues.push(Cue { time, tie, act })
+    cues.push(Cue { time, tie, act, names_b_first: rng.chance(0.5) })
   }
 
-  mute = 800 + rng.below(800)
-  half_life = if rng.chance(0.2) { 900_000 } else { 1 + rng.below(100) }
-  muting = Muting { mute, ceiling: mute + 1 + rng.below(2000), half_life }
-  Script { muting: if rng.chance(0.2) { none } else { muting }, cues, end: time }
+  if rng.chance(0.5) { rng.shuffle(edit cues) }
+  Script { muting: if rng.chance(0.2) { none } else { random_muting(edit rng) }, cues, end: time }
 }
 
 pub fn Script.text(self) -> Text {
   var text = match @muting {
-    some(set) => "muting mute {set.mute} ceiling {set.ceiling} half-life {set.half_life}ms\n"
+    some(set) => set.text()
     none => "muting off\n"
   }
 
   for cue in @cues {
-    ends = "{cue.tie.a} {cue.tie.b}"
+    ends = if cue.names_b_first { "{cue.tie.b} {cue.tie.a}" } else { "{cue.tie.a} {cue.tie.b}" }
     text.add(match cue.act {
       :drop => "at {cue.time}ms drop {ends}\n"
       :restore => "at {cue.time}ms restore {ends}\n"
@@ -93,7 +150,7 @@ pub fn Script.text(self) -> Text {
 // The world without the sessions that the script leaves dropped.
 pub fn World.after(self, script: Script) -> World {
   var dropped = Set<Tie>()
-  for cue in script.cues {
+  for cue in script.cues.sorted_by(cue => cue.time) {
     if cue.act is :drop { _ = dropped.add(cue.tie) }
     if cue.act is :restore { _ = dropped.swap_remove(cue.tie) }
   }
@@ -130,9 +187,9 @@ pub fn World.pays_its_way(self, path: [u32]) -> Bool {
 }
 
 // A path only gets worse as it's passed on, so the best one that's on offer anywhere is final.
-pub fn World.settled_paths(self) -> Map<u32, List<u32>> {
+pub fn World.settled_paths(self, routed: Block) -> Map<u32, List<u32>> {
   var paths = Map<u32, List<u32>>()
-  for owner in @owners { paths[owner] = [owner] }
+  for owner in routed.owners { paths[owner] = [owner] }
   loop {
     var offers = List<List<u32>>()
     for network, path in paths {
