@@ -18,6 +18,19 @@ fn Simulation.paths(self) -> Map<u32, List<u32>> {
   paths
 }
 
+fn Simulation.snapshot(self) -> ticking.Snapshot {
+  var muted = Set<(u32, u32)>()
+  for node in @nodes.items {
+    for neighbor in node.router.neighbors {
+      if node.router.is_muted(neighbor, @now) {
+        _ = muted.add((neighbor.number, node.router.number))
+      }
+    }
+  }
+
+  ticking.Snapshot { paths: @paths(), muted }
+}
+
 test "a customer doesn't carry traffic between its two providers" {
   simulation = simulate_text("""
     network 1
@@ -71,12 +84,37 @@ test "in the middle of a script, every route and mute is as the ticking model sa
   moment = rng.below(script.end + 100)
   block = world.random_block(edit rng)
   simulation = simulate_text(world.text() + script.text(), :at(moment), block.prefix)
-  model = ticking.run(world, block, script, moment)[moment]
-  expect simulation.paths() == model.paths
-  for node in simulation.nodes.items {
-    for neighbor in node.router.neighbors {
-      expect node.router.is_muted(neighbor, moment)
-        == model.muted.has((neighbor.number, node.router.number))
+  expect simulation.snapshot() == ticking.run(world, block, script, :at(moment)).snapshot()
+}
+
+test "a run stops at the model's first quiet or settled moment" (seed: u64) {
+  var rng = random.new(seed)
+  world = worlds.random_world(edit rng)
+  var script = world.random_script(edit rng)
+  block = world.random_block(edit rng)
+  stop = each(Stop.when_quiet, Stop.when_settled)
+  if stop is :when_settled { script = script.with_short_mutes() }
+  simulation = simulate_text(world.text() + script.text(), stop, block.prefix)
+  model = ticking.run(world, block, script, stop)
+  expect simulation.now == model.now
+  expect simulation.snapshot() == model.snapshot()
+}
+
+test "once a run is quiet, no route crosses a dropped session, even one that's not in use" (
+  seed: u64,
+) {
+  var rng = random.new(seed)
+  world = worlds.random_world(edit rng)
+  script = world.random_script(edit rng)
+  left = world.after(script)
+  for block in world.blocks {
+    for node in simulate_text(world.text() + script.text(), :when_quiet, block.prefix).nodes.items {
+      for neighbor in node.router.neighbors {
+        :accepted(route) | :rejected(route) = neighbor.heard else continue
+        path = [node.router.number] + route.hops.value
+        expect path[1] == neighbor.number and block.owners.has(path[path.size - 1])
+        for i in 1..path.size { expect left.neighbors(path[i]).has(path[i - 1]) }
+      }
     }
   }
 }
@@ -87,8 +125,8 @@ test "the journal has each change of route and each mute, at the model's millise
   script = world.random_script(edit rng)
   block = world.random_block(edit rng)
   simulation = simulate_text(world.text() + script.text(), :at(script.end + 200), block.prefix)
-  var replayed = ticking.Snapshot {}
-  for now, snapshot in ticking.run(world, block, script, simulation.now) {
+  var replayed = ticking.Snapshot {}, model = ticking.start(world, block, script)
+  for now in 0..=simulation.now {
     for entry in simulation.entries {
       if entry.time != now { continue }
       :news(network, news) = entry.happening else continue
@@ -102,7 +140,8 @@ test "the journal has each change of route and each mute, at the model's millise
       }
     }
 
-    expect replayed == snapshot
+    expect replayed == model.snapshot()
+    model.tick()
   }
 }
 

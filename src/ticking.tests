@@ -1,5 +1,6 @@
 // A slow model of a whole run, which visits every millisecond and has no timers. It follows the
 // spec and NOTES.md, and calls none of the program's code.
+import ./simulation { Stop }
 import ./worlds { Block, Script, World }
 
 // An empty path is a withdrawal, or no route.
@@ -20,40 +21,64 @@ data Channel {
 // Each network's path, and the muted channels, at the end of one millisecond.
 pub data Snapshot { paths: Map<u32, List<u32>> = Map(), muted: Set<(u32, u32)> = Set() }
 
-// The channels' keys are (sender, receiver).
-type Model {
+pub type Model {
   world: World,
   block: Block,
   script: Script,
-  channels: Map<(u32, u32), Channel> = Map(),
+  pub readonly now: Int = 0,
+  channels: Map<(u32, u32), Channel> = Map(),  // by sender and receiver
 }
 
-pub fn run(world: World, block: Block, script: Script, until: Int) -> List<Snapshot> {
-  var model = Model { world, block, script }, snapshots = List<Snapshot>()
+// The run at the end of its first moment.
+pub fn start(world: World, block: Block, script: Script) -> Model {
+  var model = Model { world, block, script }
   for tie in world.ties {
     model.channels[(tie.a, tie.b)] = Channel {}
     model.channels[(tie.b, tie.a)] = Channel {}
   }
 
-  for now in 0..=until {
-    for _, edit channel in model.channels {
-      if script.muting is some(muting) and channel.faded(script, now) < muting.reuse * 1_000_000 {
-        channel.is_muted = false
-      }
-    }
+  model.play()
+  model
+}
 
-    model.follow_script(now)
-    loop {
-      model.deliver(now)
-      model.send(now)
-      if not model.channels.any((_, channel) => channel.has_due_letter(now)) { break }
-    }
+pub fn run(world: World, block: Block, script: Script, stop: Stop) -> Model {
+  var model = start(world, block, script)
+  while not model.has_reached(stop) { model.tick() }
+  model
+}
 
-    muted = Set.of(model.channels.filter((_, channel) => channel.is_muted).keys())
-    snapshots.push(Snapshot { paths: model.paths(), muted })
+pub fn Model.tick(edit self) {
+  @now += 1
+  @play()
+}
+
+pub fn Model.snapshot(self) -> Snapshot {
+  muted = Set.of(@channels.filter((_, channel) => channel.is_muted).keys())
+  Snapshot { paths: @paths(), muted }
+}
+
+fn Model.has_reached(self, stop: Stop) -> Bool {
+  is_quiet = @now >= @script.end and @channels.all((_, channel) => channel.letters.is_empty())
+  match stop {
+    :at(moment) => @now == moment
+    :when_quiet => is_quiet
+    :when_settled => is_quiet and not @channels.any((_, channel) => channel.is_muted)
+  }
+}
+
+fn Model.play(edit self) {
+  for _, edit channel in @channels {
+    if @script.muting is some(muting) and channel.faded(@script, @now) < muting.reuse * 1_000_000 {
+      channel.is_muted = false
+    }
   }
 
-  snapshots
+  @follow_script()
+  loop {
+    @deliver()
+    @send()
+    if not @channels.any((_, channel) => channel.has_due_letter(@now)) { break }
+  }
 }
 
 fn Model.paths(self) -> Map<u32, List<u32>> {
@@ -74,15 +99,15 @@ fn Model.paths(self) -> Map<u32, List<u32>> {
   paths
 }
 
-fn Model.follow_script(edit self, now: Int) {
-  for cue in @script.cues.filter(cue => cue.time == now) {
+fn Model.follow_script(edit self) {
+  for cue in @script.cues.filter(cue => cue.time == @now) {
     for key in [(cue.tie.a, cue.tie.b), (cue.tie.b, cue.tie.a)] {
       edit channel = @channels.get(key) else panic("the script uses the world's ties")
       match cue.act {
         :delay(delay) => channel.delay = delay
         :restore => channel.is_up = true
         :drop => {
-          channel.hold([], @script, now)
+          channel.hold([], @script, @now)
           channel = Channel { ..channel, is_up: false, sent: [], letters: [] }
         }
       }
@@ -90,22 +115,22 @@ fn Model.follow_script(edit self, now: Int) {
   }
 }
 
-fn Model.deliver(edit self, now: Int) {
+fn Model.deliver(edit self) {
   for (_, to), edit channel in @channels {
-    while channel.has_due_letter(now) {
+    while channel.has_due_letter(@now) {
       letter = channel.letters.remove(0)
-      channel.hold(if letter.path.has(to) { [] } else { letter.path }, @script, now)
+      channel.hold(if letter.path.has(to) { [] } else { letter.path }, @script, @now)
     }
   }
 }
 
-fn Model.send(edit self, now: Int) {
+fn Model.send(edit self) {
   paths = @paths()
   for (from, to), edit channel in @channels {
     var path = paths.get(from) else []
     if path.size > 1 and not @world.pays(path[1], from) and not @world.pays(to, from) { path = [] }
     if channel.is_up and path != channel.sent {
-      channel.letters.push(Letter { due: now + channel.delay, path })
+      channel.letters.push(Letter { due: @now + channel.delay, path })
       channel.sent = path
     }
   }

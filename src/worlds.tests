@@ -129,6 +129,14 @@ pub fn World.random_script(self, edit rng: random.Rng) -> Script {
   Script { muting: if rng.chance(0.2) { none } else { random_muting(edit rng) }, cues, end: time }
 }
 
+// The same script, with mutes that end soon enough to be waited out a millisecond at a time.
+pub fn Script.with_short_mutes(self) -> Script {
+  Script {
+    ..self,
+    muting: @muting.map(set => Muting { ..set, half_life: min(set.half_life, 100) }),
+  }
+}
+
 pub fn Script.text(self) -> Text {
   var text = match @muting {
     some(set) => set.text()
