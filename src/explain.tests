@@ -1,6 +1,10 @@
 import addr
 import random
+import ./ticking { Model }
 import ./worlds
+
+// These are in the order of `World.cost`.
+const roles: List<Text> = ["customer", "peer", "provider"]
 
 // The explanation's lines, with each run of spaces as one.
 fn explained(
@@ -88,7 +92,6 @@ test "what's said of a silent neighbor agrees with the model" (seed: u64) {
   world = worlds.random_world(edit rng)
   block = world.random_block(edit rng)
   paths = world.settled_paths(block)
-  roles = ["customer", "peer", "provider"]
   for network in world.numbers {
     var expected = List<Text>()
     for neighbor in world.neighbors(network) {
@@ -106,4 +109,108 @@ test "what's said of a silent neighbor agrees with the model" (seed: u64) {
     lines = explained(world.text(), network, :when_settled, block.prefix)
     expect lines.filter(line => line.starts_with("none")).sorted() == expected.sorted()
   }
+}
+
+test "wherever a run stops, every line of its explanation is as the ticking model says" (
+  seed: u64,
+) {
+  var rng = random.new(seed)
+  world = worlds.random_world(edit rng)
+  script = world.random_script(edit rng)
+  block = world.random_block(edit rng)
+  stop = each(simulation.Stop.when_quiet, simulation.Stop.at(rng.below(script.end + 100)))
+  model = ticking.run(world, block, script, stop)
+  for network in world.numbers {
+    expect explained(world.text() + script.text(), network, stop, block.prefix)
+      == expected_lines(model, network)
+  }
+}
+
+// What follows words the ticking model's state, and calls none of the program's code.
+fn expected_lines(model: Model, network: u32) -> List<Text> {
+  heading = match model.paths().get(network) {
+    none => "{network} has no route"
+    some([_]) => "{network} owns the block"
+    some(path) => "{network} uses {worlds.path_words(path)}"
+  }
+
+  neighbors = model.world.neighbors(network).sorted_by(
+    from => (model.world.cost(network, from), model.channel(from, network).held.size, from)
+  )
+  var lines: List<Text> = [heading]
+  for wanted in ["won", "lost", "muted", "loop", "none", "down"] {
+    for from in neighbors {
+      (kind, reason) = expected_verdict(model, from, network)
+      if kind != wanted { continue }
+      channel = model.channel(from, network)
+      heard = channel.held + channel.looped
+      path = if heard.is_empty() { "-" } else { worlds.path_words(heard) }
+      lines.push("{kind} {roles[model.world.cost(network, from)]} {from} {path} {reason}")
+      if kind != "muted" and channel.faded(model.script, model.now) >= 1_000_000 {
+        lines.push(expected_penalty(model, channel))
+      }
+
+      if channel.letters.first() is some(letter) {
+        lines.push("an update is due at {worlds.time_words(letter.due)}")
+      }
+    }
+  }
+
+  lines
+}
+
+// The first word of a neighbor's row, and its reason.
+fn expected_verdict(model: Model, from: u32, to: u32) -> (Text, Text) {
+  channel = model.channel(from, to)
+  if not channel.is_up { return ("down", "the session is down") }
+  if not channel.looped.is_empty() { return ("loop", "rejected, as it already contains {to}") }
+  if channel.held.is_empty() { return ("none", expected_silence(model, from, to)) }
+  if channel.is_muted { return ("muted", expected_penalty(model, channel)) }
+  some([_, winner, ..]) = model.paths().get(to) else return ("lost", "an owner needs no route")
+  if winner == from { return ("won", expected_win(model, from, to)) }
+  ("lost", expected_loss(model, from, winner, to))
+}
+
+fn expected_win(model: Model, winner: u32, to: u32) -> Text {
+  rivals = model.world.neighbors(to).filter(from => {
+    channel = model.channel(from, to)
+    from != winner and not channel.held.is_empty() and not channel.is_muted
+  })
+
+  if rivals.is_empty() { return "the only usable route" }
+  cost = model.world.cost(to, winner)
+  alike = rivals.filter(from => model.world.cost(to, from) == cost)
+  if alike.is_empty() { return "the only usable route from a {roles[cost]}" }
+  if alike.all(from => model.channel(from, to).held.size > model.channel(winner, to).held.size) {
+    return "the shortest usable route from a {roles[cost]}"
+  }
+
+  "the lowest number among the shortest usable routes from a {roles[cost]}"
+}
+
+fn expected_loss(model: Model, loser: u32, winner: u32, to: u32) -> Text {
+  (role, best_role) = (roles[model.world.cost(to, loser)], roles[model.world.cost(to, winner)])
+  (hops, best_hops) = (model.channel(loser, to).held.size, model.channel(winner, to).held.size)
+  if role != best_role {
+    opening = if hops < best_hops { "shorter, but " } else { "" }
+    return "{opening}a {best_role}'s route beats a {role}'s"
+  }
+
+  if hops > best_hops { return "longer: {hops} hops against {best_hops}" }
+  "a tie, which goes to the lower number: {winner} before {loser}"
+}
+
+fn expected_silence(model: Model, from: u32, to: u32) -> Text {
+  if not model.channel(from, to).letters.is_empty() { return "no offer at the moment" }
+  path = model.paths().get(from) else return "it has no route to offer"
+  expect not model.world.pays_its_way([to] + path)
+  source = "{roles[model.world.cost(from, path[1])]} {path[1]}"
+  "its route is from its {source}, so only its customers get it"
+}
+
+fn expected_penalty(model: Model, channel: ticking.Channel) -> Text {
+  penalty = "penalty {channel.faded(model.script, model.now) / 1_000_000}"
+  if not channel.is_muted { return penalty }
+  reuse = model.script.muting?.reuse else panic("it's muted")
+  "{penalty}, muted until it's below {reuse} at {worlds.time_words(channel.mute_end(model.script))}"
 }

@@ -4,15 +4,16 @@ import ./simulation { Stop }
 import ./worlds { Block, Script, World }
 
 // An empty path is a withdrawal, or no route.
-data Letter { due: Int, path: List<u32> }
+pub data Letter { due: Int, path: List<u32> }
 
 // One direction of a session. The penalty is the receiver's, in millionths of a point.
-data Channel {
+pub data Channel {
   is_up: Bool = true,
   delay: Int = 10,
   sent: List<u32> = [],
   letters: List<Letter> = [],
   held: List<u32> = [],
+  looped: List<u32> = [],  // the latest path, if it was rejected
   penalty: Int = 0,
   penalized_at: Int = 0,
   is_muted: Bool = false,
@@ -22,9 +23,9 @@ data Channel {
 pub data Snapshot { paths: Map<u32, List<u32>> = Map(), muted: Set<(u32, u32)> = Set() }
 
 pub type Model {
-  world: World,
+  pub readonly world: World,
   block: Block,
-  script: Script,
+  pub readonly script: Script,
   pub readonly now: Int = 0,
   channels: Map<(u32, u32), Channel> = Map(),  // by sender and receiver
 }
@@ -81,7 +82,11 @@ fn Model.play(edit self) {
   }
 }
 
-fn Model.paths(self) -> Map<u32, List<u32>> {
+pub fn Model.channel(self, from: u32, to: u32) -> read Channel {
+  @channels.get((from, to)) else panic("they're neighbors")
+}
+
+pub fn Model.paths(self) -> Map<u32, List<u32>> {
   var paths = Map<u32, List<u32>>()
   for owner in @block.owners { paths[owner] = [owner] }
   for (from, to), channel in @channels {
@@ -108,7 +113,7 @@ fn Model.follow_script(edit self) {
         :restore => channel.is_up = true
         :drop => {
           channel.hold([], @script, @now)
-          channel = Channel { ..channel, is_up: false, sent: [], letters: [] }
+          channel = Channel { ..channel, is_up: false, sent: [], letters: [], looped: [] }
         }
       }
     }
@@ -119,6 +124,7 @@ fn Model.deliver(edit self) {
   for (_, to), edit channel in @channels {
     while channel.has_due_letter(@now) {
       letter = channel.letters.remove(0)
+      channel.looped = if letter.path.has(to) { letter.path } else { [] }
       channel.hold(if letter.path.has(to) { [] } else { letter.path }, @script, @now)
     }
   }
@@ -140,10 +146,21 @@ fn Channel.has_due_letter(self, now: Int) -> Bool {
   @letters.first() is some(letter) and letter.due <= now
 }
 
-fn Channel.faded(self, script: Script, now: Int) -> Int {
+pub fn Channel.faded(self, script: Script, now: Int) -> Int {
   muting = script.muting else return 0
   left = F64(@penalty) * F64(0.5).pow(F64(now - @penalized_at) / F64(muting.half_life))
   left.floor().to_int() else panic("it's finite")
+}
+
+// A mute may last for hours, so a logarithm skips to just before its end.
+pub fn Channel.mute_end(self, script: Script) -> Int {
+  muting = script.muting else panic("it's muted")
+  reuse = muting.reuse * 1_000_000
+  half_lives = (F64(@penalty) / F64(reuse)).log2()
+  wait = (half_lives * F64(muting.half_life)).floor().to_int() else panic("it's finite")
+  var end = @penalized_at + max(wait - 2, 0)
+  while @faded(script, end) >= reuse { end += 1 }
+  end
 }
 
 fn Channel.hold(edit self, path: [u32], script: Script, now: Int) {

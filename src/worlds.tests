@@ -1,6 +1,7 @@
 // Random scenarios, and a model of where their routes should settle. The model follows the spec's
 // words, sends no messages, and calls none of the program's code.
 import random
+import time { format_duration }
 
 pub const block: Str = "192.0.2.0/24"
 const prefixes: List<Text> = [block, "192.0.2.0/25", "0.0.0.0/0", "2001:db8::/32"]
@@ -211,3 +212,7 @@ pub fn World.settled_paths(self, routed: Block) -> Map<u32, List<u32>> {
     paths[best[0]] = best
   }
 }
+
+// How reports print a path and a time.
+pub fn path_words(path: [u32]) -> Text { path.map(hop => "{hop}").join(" > ") }
+pub fn time_words(millis: Int) -> Text { format_duration(Duration.from_ms(millis)) }
