@@ -15,9 +15,8 @@ fn explained(
 ) -> List<Text> {
   listed = scenario.parse(text)
   outcome = simulation.run(listed, addr.parse_net(prefix) else panic("it's a block"), stop)
-  network_text(listed, outcome, listed.find("{network}") else panic("it's listed"))
-    .lines()
-    .map(line => line.words().list().join(" "))
+  id = listed.find("{network}") else panic("it's listed")
+  worlds.squeezed_lines(network_text(listed, outcome, id))
 }
 
 // 1 reaches 5's block through its providers 2 and 3, and by a longer way through 4.

@@ -1,7 +1,7 @@
 // A slow model of a whole run, which visits every millisecond and has no timers. It follows the
 // spec and NOTES.md, and calls none of the program's code.
 import ./simulation { Stop }
-import ./worlds { Block, Script, World }
+import ./worlds { Block, Cue, Script, World, path_words, time_words }
 
 // An empty path is a withdrawal, or no route.
 pub data Letter { due: Int, path: List<u32> }
@@ -22,12 +22,48 @@ pub data Channel {
 // Each network's path, and the muted channels, at the end of one millisecond.
 pub data Snapshot { paths: Map<u32, List<u32>> = Map(), muted: Set<(u32, u32)> = Set() }
 
+// A line that the log has to have. Stages come in order, and so do a stage's lines about one
+// channel or network. Nothing says how a stage interleaves those about different ones.
+pub data Line { stage: Int, about: (u32, u32), text: Text }
+
+pub type Diary { pub readonly lines: List<Line> = [], stage: Int = 0, time: Int = 0 }
+
+fn Diary.begin_stage(edit self, time: Int) {
+  @stage += 1
+  @time = time
+}
+
+fn Diary.note(edit self, from: u32, to: u32, news: Str) {
+  @lines.push(Line { stage: @stage, about: (from, to), text: "{time_words(@time)} {to} {news}" })
+}
+
+// A step has a stage to itself, and then one for what it causes.
+fn Diary.note_step(edit self, cue: Cue) {
+  ends = "{cue.tie.a} and {cue.tie.b}"
+  words = match cue.act {
+    :drop => "the session between {ends} drops"
+    :restore => "the session between {ends} is restored"
+    :delay(delay) => "messages between {ends} now take {time_words(delay)}"
+  }
+
+  @begin_stage(cue.time)
+  @lines.push(Line {
+    stage: @stage,
+    about: (cue.tie.a, cue.tie.b),
+    text: "{time_words(@time)} * {words}",
+  })
+
+  @begin_stage(cue.time)
+}
+
 pub type Model {
   pub readonly world: World,
   block: Block,
   pub readonly script: Script,
   pub readonly now: Int = 0,
   channels: Map<(u32, u32), Channel> = Map(),  // by sender and receiver
+  announced: Map<u32, List<u32>> = Map(),
+  pub readonly diary: Diary = Diary {},
 }
 
 // The run at the end of its first moment.
@@ -68,12 +104,7 @@ fn Model.has_reached(self, stop: Stop) -> Bool {
 }
 
 fn Model.play(edit self) {
-  for _, edit channel in @channels {
-    if @script.muting is some(muting) and channel.faded(@script, @now) < muting.reuse * 1_000_000 {
-      channel.is_muted = false
-    }
-  }
-
+  @end_mutes()
   @follow_script()
   loop {
     @deliver()
@@ -104,15 +135,27 @@ pub fn Model.paths(self) -> Map<u32, List<u32>> {
   paths
 }
 
+fn Model.end_mutes(edit self) {
+  muting = @script.muting else return
+  @diary.begin_stage(@now)
+  for (from, to), edit channel in @channels {
+    if channel.is_muted and channel.faded(@script, @now) < muting.reuse * 1_000_000 {
+      channel.is_muted = false
+      @diary.note(from, to, "unmutes {from}'s route")
+    }
+  }
+}
+
 fn Model.follow_script(edit self) {
   for cue in @script.cues.filter(cue => cue.time == @now) {
-    for key in [(cue.tie.a, cue.tie.b), (cue.tie.b, cue.tie.a)] {
-      edit channel = @channels.get(key) else panic("the script uses the world's ties")
+    @diary.note_step(cue)
+    for (from, to) in [(cue.tie.a, cue.tie.b), (cue.tie.b, cue.tie.a)] {
+      edit channel = @channels.get((from, to)) else panic("the script uses the world's ties")
       match cue.act {
         :delay(delay) => channel.delay = delay
         :restore => channel.is_up = true
         :drop => {
-          channel.hold([], @script, @now)
+          for news in channel.hold([], @script, @now) { @diary.note(from, to, news) }
           channel = Channel { ..channel, is_up: false, sent: [], letters: [], looped: [] }
         }
       }
@@ -121,17 +164,45 @@ fn Model.follow_script(edit self) {
 }
 
 fn Model.deliver(edit self) {
-  for (_, to), edit channel in @channels {
+  @diary.begin_stage(@now)
+  for (from, to), edit channel in @channels {
     while channel.has_due_letter(@now) {
-      letter = channel.letters.remove(0)
-      channel.looped = if letter.path.has(to) { letter.path } else { [] }
-      channel.hold(if letter.path.has(to) { [] } else { letter.path }, @script, @now)
+      path = channel.letters.remove(0).path
+      @diary.note(from, to, arrival_words(from, to, path))
+      channel.looped = if path.has(to) { path } else { [] }
+      for news in channel.hold(if path.has(to) { [] } else { path }, @script, @now) {
+        @diary.note(from, to, news)
+      }
     }
   }
 }
 
+fn arrival_words(from: u32, to: u32, path: [u32]) -> Text {
+  if path.is_empty() { return "hears {from} withdraw its route" }
+  if path.has(to) {
+    "rejects {path_words(path)} as a loop"
+  } else {
+    "is offered {path_words(path)}"
+  }
+}
+
+fn Model.note_choices(edit self, paths: Map<u32, List<u32>>) {
+  @diary.begin_stage(@now)
+  for network in @world.numbers {
+    if paths.get(network) == @announced.get(network) { continue }
+    @diary.note(network, network, match paths.get(network) {
+      none => "now has no route"
+      some([_]) => "announces its block"
+      some(path) => "now uses {path_words(path)}"
+    })
+  }
+
+  @announced = paths
+}
+
 fn Model.send(edit self) {
   paths = @paths()
+  @note_choices(paths)
   for (from, to), edit channel in @channels {
     var path = paths.get(from) else []
     if path.size > 1 and not @world.pays(path[1], from) and not @world.pays(to, from) { path = [] }
@@ -163,15 +234,20 @@ pub fn Channel.mute_end(self, script: Script) -> Int {
   end
 }
 
-fn Channel.hold(edit self, path: [u32], script: Script, now: Int) {
-  if script.muting is some(muting) and not @held.is_empty() and path != @held {
-    cost = if path.is_empty() { muting.withdrawal } else { muting.change }
-    if cost > 0 {
-      @penalty = min(@faded(script, now) + cost * 1_000_000, muting.ceiling * 1_000_000)
-      @penalized_at = now
-      if @penalty > muting.mute * 1_000_000 { @is_muted = true }
-    }
+// Takes this path in place of the last, and returns what the log says of any penalty for that.
+fn Channel.hold(edit self, path: [u32], script: Script, now: Int) -> List<Text> {
+  lost = replace(edit @held, copy path)
+  muting = script.muting else return []
+  cost = if path.is_empty() { muting.withdrawal } else { muting.change }
+  if lost.is_empty() or path == lost or cost == 0 { return [] }
+
+  @penalty = min(@faded(script, now) + cost * 1_000_000, muting.ceiling * 1_000_000)
+  @penalized_at = now
+  var news: List<Text> = ["puts {lost[0]}'s penalty at {@penalty / 1_000_000}"]
+  if @penalty > muting.mute * 1_000_000 and not @is_muted {
+    @is_muted = true
+    news.push("mutes {lost[0]}'s route")
   }
 
-  @held = copy path
+  news
 }

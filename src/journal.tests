@@ -1,0 +1,46 @@
+import addr
+import random
+import ./simulation
+import ./ticking
+import ./worlds
+
+fn logged(
+  source: Str,
+  networks: [u32],
+  stop: simulation.Stop,
+  prefix: Str = worlds.block,
+) -> List<Text> {
+  listed = scenario.parse(source)
+  block = addr.parse_net(prefix) else panic("it's a block")
+  outcome = simulation.run(listed, block, stop, is_recording: true)
+  ids = networks.map(number => listed.find("{number}") else panic("it's listed"))
+  worlds.squeezed_lines(text(listed, outcome.entries, ids))
+}
+
+test "the log has just the ticking model's lines, in an order that the model allows" (seed: u64) {
+  var rng = random.new(seed)
+  world = worlds.random_world(edit rng)
+  script = world.random_script(edit rng)
+  block = world.random_block(edit rng)
+  stop = each(simulation.Stop.when_quiet, simulation.Stop.at(rng.below(script.end + 300)))
+  var expected = copy ticking.run(world, block, script, stop).diary.lines
+  for line in logged(world.text() + script.text(), world.numbers, stop, block.prefix) {
+    at = expected.find_where(next => next.text == line) else panic("the model lacks `{line}`")
+    found = expected.remove(at)
+    expect expected[..at].filter(ahead => ahead.stage < found.stage or ahead.about == found.about)
+      == []
+  }
+
+  expect expected == []
+}
+
+test "a network's log is the script's steps and its own lines" (seed: u64) {
+  var rng = random.new(seed)
+  world = worlds.random_world(edit rng)
+  source = world.text() + world.random_script(edit rng).text()
+  prefix = world.random_block(edit rng).prefix
+  network = world.numbers[rng.below(world.numbers.size)]
+  expected = logged(source, world.numbers, :when_quiet, prefix)
+    .filter(line => line.words().get(1) is some(who) and (who == "*" or who == "{network}"))
+  expect logged(source, [network], :when_quiet, prefix) == expected
+}
