@@ -24,5 +24,6 @@ The spec is a short brief, so these were decided here. The owner may want them o
 - A stable route can be muted because a better one flaps, since its advertiser keeps switching between the two.
 - Dropping a session that's down, or restoring one that's up, does nothing.
 - `explain` lists a network's neighbors in the order won, lost, muted, loop, none and down, and within each kind as their routes would rank. Penalties are printed in whole points, rounded down, and `explain` leaves out one that's below a point.
+- `log` prints a penalty whenever it rises. A flap that finds it exactly at the ceiling adds nothing, and has no such line.
 - Blocks don't affect each other, even if they overlap. Each is simulated and reported alone, with its own stopping time.
 - The clock counts whole milliseconds, and ends after about 35,000 years. A run that needs more is an error.

@@ -44,3 +44,29 @@ test "a network's log is the script's steps and its own lines" (seed: u64) {
     .filter(line => line.words().get(1) is some(who) and (who == "*" or who == "{network}"))
   expect logged(source, [network], :when_quiet, prefix) == expected
 }
+
+test "a flap that finds the penalty at the ceiling adds nothing, and so has no line" {
+  // The first withdrawal is slow, so everything after it reaches 3 at the same moment.
+  source = """
+    network 1
+    network 2
+    network 3
+    block {worlds.block} at 1
+    customer 1 of 2
+    customer 2 of 3
+    muting mute 800 ceiling 900 half-life 100ms
+    at 1s delay 2 3 10s
+    at 2s drop 1 2
+    at 3s delay 2 3 1ms
+    at 4s restore 1 2
+    at 5s drop 1 2
+    """
+  expect logged(source, [3], :when_quiet).filter(line => line.starts_with("12s")) == [
+    "12s 3 hears 2 withdraw its route",
+    "12s 3 puts 2's penalty at 900",
+    "12s 3 mutes 2's route",
+    "12s 3 is offered 2 > 1",
+    "12s 3 hears 2 withdraw its route",
+    "12s 3 now has no route",
+  ]
+}

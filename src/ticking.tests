@@ -240,6 +240,7 @@ fn Channel.hold(edit self, path: [u32], script: Script, now: Int) -> List<Text> 
   muting = script.muting else return []
   cost = if path.is_empty() { muting.withdrawal } else { muting.change }
   if lost.is_empty() or path == lost or cost == 0 { return [] }
+  if @faded(script, now) == muting.ceiling * 1_000_000 { return [] }
 
   @penalty = min(@faded(script, now) + cost * 1_000_000, muting.ceiling * 1_000_000)
   @penalized_at = now

@@ -56,7 +56,7 @@ pub fn World.text(self) -> Text {
 }
 
 pub type Act = drop | restore | delay(Int)
-pub data Cue { time: Int, tie: Tie, act: Act, names_b_first: Bool }
+pub data Cue { time: Int, tie: Tie, act: Act, names_b_first: Bool = false }
 
 // The defaults are README.md's.
 pub data Muting {
@@ -110,9 +110,16 @@ fn Muting.figures(self) -> List<Text> {
 // The cues are in the order of their lines, and `end` is the time of the latest.
 pub data Script { muting: Muting?, cues: List<Cue>, end: Int }
 
+pub fn World.random_script(self, edit rng: random.Rng) -> Script {
+  var cues = if rng.chance(0.6) { @scattered_cues(edit rng) } else { @storm_cues(edit rng) }
+  if rng.chance(0.5) { rng.shuffle(edit cues) }
+  end = cues.map(cue => cue.time).max() else 0
+  Script { muting: if rng.chance(0.2) { none } else { random_muting(edit rng) }, cues, end }
+}
+
 // Cues come about as often as messages arrive, so they often meet some on their way. With a short
 // half-life, mutes also end while the script is running.
-pub fn World.random_script(self, edit rng: random.Rng) -> Script {
+fn World.scattered_cues(self, edit rng: random.Rng) -> List<Cue> {
   var cues = List<Cue>(), time = 0
   for _ in 0..rng.below(30) {
     tie = rng.choice(@ties) else break
@@ -126,8 +133,27 @@ pub fn World.random_script(self, edit rng: random.Rng) -> Script {
     cues.push(Cue { time, tie, act, names_b_first: rng.chance(0.5) })
   }
 
-  if rng.chance(0.5) { rng.shuffle(edit cues) }
-  Script { muting: if rng.chance(0.2) { none } else { random_muting(edit rng) }, cues, end: time }
+  cues
+}
+
+// The owners' sessions flap again and again. The others turn slow and then fast, so that messages
+// queue behind a slow one and arrive together. Scattered cues almost never cause that.
+fn World.storm_cues(self, edit rng: random.Rng) -> List<Cue> {
+  var cues = List<Cue>()
+  for tie in @ties {
+    var time = 40
+    if @blocks.any(listed => listed.owners.has(tie.a) or listed.owners.has(tie.b)) {
+      for turn in 0..rng.below(10) {
+        time += 5 * rng.below(6)
+        cues.push(Cue { time, tie, act: if turn % 2 == 0 { :drop } else { :restore } })
+      }
+    } else {
+      cues.push(Cue { time, tie, act: :delay(100 + rng.below(100)) })
+      cues.push(Cue { time: time + rng.below(60), tie, act: :delay(5 * rng.below(2)) })
+    }
+  }
+
+  cues
 }
 
 // The same script, with mutes that end soon enough to be waited out a millisecond at a time.
