@@ -1,10 +1,7 @@
 import addr
 import random
 import ./ticking { Model }
-import ./worlds
-
-// These are in the order of `World.cost`.
-const roles: List<Text> = ["customer", "peer", "provider"]
+import ./worlds { roles }
 
 // The explanation's lines, with each run of spaces as one.
 fn explained(

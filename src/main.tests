@@ -1,5 +1,8 @@
 // These tests run the real main on a simulated machine.
+import random
 import server/scenarios { CommandResult, run_command, start_command }
+import ./ticking
+import ./worlds
 
 const policy_example: [u8] = embed "../examples/policy.txt"
 const flapping_example: [u8] = embed "../examples/flapping.txt"
@@ -147,6 +150,59 @@ test "log follows a route through a flap, a mute and its return" with scenarios 
       1m6.001s  oak  now uses oak > elm > ash
       """)
     expect not run_command("log - -n ash", input: input).stdout.contains("  elm  ")
+  })
+}
+
+fn expected_row(model: ticking.Model, network: u32) -> Text {
+  path = model.paths().get(network) else return "{network} no route"
+  if path.size == 1 { return "{network} own block {network}" }
+  "{network} via {worlds.roles[model.world.cost(network, path[1])]} {worlds.path_words(path)}"
+}
+
+test "show gives each block the ticking model's routes and stopping time" (seed: u64)
+    with scenarios {
+  var rng = random.new(seed)
+  world = worlds.random_world(edit rng)
+  script = world.random_script(edit rng).with_short_mutes()
+  moment = rng.below(script.end + 100)
+  ways: List<(Text, simulation.Stop)> = [
+    ("", :when_quiet),
+    ("--settled", :when_settled),
+    ("--at {moment}ms", :at(moment)),
+  ]
+  (option, stop) = ways[rng.below(ways.size)]
+  var expected = List<Text>()
+  for block in world.blocks {
+    model = ticking.run(world, block, script, stop)
+    if not expected.is_empty() { expected.push("") }
+    expected.push("{block.prefix} at {worlds.time_words(model.now)}")
+    expected.push("")
+    for network in world.numbers { expected.push(expected_row(model, network)) }
+  }
+
+  with_tool(() => {
+    outcome = run_command("show - {option}", input: world.text() + script.text())
+    expect outcome.exit_code == 0 and outcome.stderr == ""
+    expect worlds.squeezed_lines(outcome.stdout) == expected
+  })
+}
+
+test "a block's report is the same as if it were the only block" (seed: u64) with scenarios {
+  var rng = random.new(seed)
+  world = worlds.random_world(edit rng)
+  steps = world.random_script(edit rng).text()
+  command = ["show", "explain", "log"][rng.below(3)]
+  with_tool(() => {
+    var reports = List<Text>()
+    for block in world.blocks {
+      alone =
+        run_command("{command} -", input: worlds.World { ..world, blocks: [block] }.text() + steps)
+      expect run_command("{command} - -b {block.prefix}", input: world.text() + steps) == alone
+      reports.push(alone.stdout)
+    }
+
+    expect run_command("{command} -", input: world.text() + steps)
+      == CommandResult { stdout: reports.join("\n") }
   })
 }
 

@@ -197,6 +197,9 @@ pub fn World.pays(self, customer: u32, provider: u32) -> Bool {
   @ties.has(Tie { a: customer, b: provider, are_peers: false })
 }
 
+// These are in the order of `World.cost`.
+pub const roles: List<Text> = ["customer", "peer", "provider"]
+
 // 0 if the neighbor is a customer, 1 if it's a peer and 2 if it's a provider.
 pub fn World.cost(self, network: u32, neighbor: u32) -> Int {
   if @pays(neighbor, network) { 0 } else if @pays(network, neighbor) { 2 } else { 1 }
