@@ -18,6 +18,29 @@ test "a penalty halves in each half-life" {
   expect history.penalty(usual, clock.last_moment) == 0
 }
 
+// The ticking model fades a penalty by the same formula as the code. This uses whole numbers alone.
+test "under any settings, a penalty only falls, and is exactly halved by each half-life" (
+  settings: Settings,
+  cost: u32,
+  start: u32,
+  halvings: u8,
+  offset: u64,
+) {
+  history = History.new().after_flap(settings, start, cost)
+  var time: Int = start, expected = Int(min(cost, settings.ceiling)) * point
+  for _ in 0..=halvings {
+    expect history.penalty(settings, time) == expected
+    if time + settings.half_life > clock.last_moment { break }
+    between = time + Int(offset % u64(settings.half_life))
+    expect expected / 2
+      <= history.penalty(settings, between + 1)
+      <= history.penalty(settings, between)
+      <= expected
+    time += settings.half_life
+    expected /= 2
+  }
+}
+
 test "reaching the threshold doesn't mute, but passing it does" {
   expect not after_withdrawals([0, 0]).is_muted(usual, 0)
   expect after_withdrawals([0, 0, 0]).is_muted(usual, 0)
