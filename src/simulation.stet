@@ -1,6 +1,6 @@
 // A simulated network: it carries the routers' messages about one block, and keeps the time.
 // Blocks don't affect each other, so each has a simulation of its own.
-part wiring
+part delivery, wiring
 
 import addr
 import ./clock { Millis }
@@ -82,9 +82,14 @@ pub fn run(
   // So a neighbor's number can always break a tie, as a true verdict needs.
   claim if succeeds { has_distinct_neighbors(result) }
 
+  // **Offers arrive.** The last word that a router hears from a neighbor is its latest offer.
+  claim if succeeds { is_in_step(result) }
+
   var simulation = Simulation.new(scenario, block, is_recording)
   simulation.play_moment()
   while simulation.next_moment(stop) is some(moment) {
+    invariant is_paired(simulation) and is_in_step(simulation)
+
     simulation.now = moment
     simulation.play_moment()
   }
@@ -106,6 +111,8 @@ fn Simulation.new(scenario: Scenario, block: addr.Net, is_recording: Bool) -> Si
   claim every id, session in scenario.sessions { is_connected(result, id, session) }
   claim has_no_stray_link(result)
   claim has_distinct_neighbors(result)
+  claim is_paired(result)
+  claim is_in_step(result)
 
   owners = scenario.owners.get(block) else panic("the block is one of the scenario's")
   var nodes = SideTable<NetworkId, Node>.new()
@@ -160,7 +167,12 @@ fn Simulation.next_moment(self, stop: Stop) -> Millis? {
 // A router hears all of a moment's news before it decides. If it answered each message, the number
 // of messages could double at every level of providers.
 fn Simulation.play_moment(edit self) {
+  proved require is_paired(self) and is_in_step(self)
+  claim if succeeds { is_in_step(self) }
+
   while @take_due_action() is some(action) {
+    invariant is_paired(self) and is_in_step(self)
+
     match action {
       :review_mute(end) => @review_mute(end)
       :perform(step) => @perform(step)
@@ -169,8 +181,32 @@ fn Simulation.play_moment(edit self) {
   }
 
   for network in replace(edit @undecided, Set()) {
+    invariant is_paired(self) and is_in_step(self)
+
     if @is_recording { @record_choice(network) }
-    for update in @nodes[network].router.announce(@now) { @send(network, update) }
+    @announce(network)
+  }
+}
+
+fn Simulation.announce(edit self, network: NetworkId) {
+  proved require is_paired(self) and is_in_step(self)
+  claim if succeeds { is_in_step(self) }
+
+  updates = @nodes[network].router.announce(@now)
+  for sent, update in updates {
+    invariant is_paired(self)
+    invariant every later in updates {
+      told_at(self, End { network, neighbor: later.to }) == later.route
+    }
+
+    invariant every id, node in @nodes.items {
+      every index, link in node.links {
+        node.router.neighbors[index].told == last_word(self, link.far_end)
+          or (id == Int(network) and any at in sent..updates.size { updates[at].to == index })
+      }
+    }
+
+    @send(network, update)
   }
 }
 
@@ -191,6 +227,9 @@ fn Simulation.neighbor(self, end: End) -> read Neighbor {
 }
 
 fn Simulation.perform(edit self, step: Step) {
+  proved require is_paired(self) and is_in_step(self)
+  claim is_in_step(self)
+
   @steps_left -= 1
   @record(:step(step))
   ends = @wires[step.session].ends
@@ -229,6 +268,9 @@ fn Simulation.send(edit self, from: NetworkId, update: Update) {
 
 // A message's event stays on the agenda if its session drops, so there may be nothing to deliver.
 fn Simulation.deliver(edit self, end: End) {
+  proved require is_paired(self) and is_in_step(self)
+  claim is_in_step(self)
+
   message = @link(end).inbox.first() else return
   if message.arrives > @now { return }
   flaps = @neighbor(end).flaps
