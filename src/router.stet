@@ -314,6 +314,22 @@ fn Router.pending_updates(self, now: Millis) -> List<Update> {
   updates
 }
 
+// Whether each standing offer is the router's own block, or extends a route that it still holds.
+pub spec fn offers_only_what_it_has(router: Router) -> Bool {
+  opaque
+  every neighbor in router.neighbors {
+    if neighbor.told is some(route) {
+      (router.owns_block and route.hops.value == [router.number])
+        or any source in router.neighbors { is_source(router, source, route.hops.value) }
+    }
+  }
+}
+
+// Whether the path is this neighbor's route, with the router in front.
+pub spec fn is_source(router: Router, neighbor: Neighbor, path: [Number]) -> Bool {
+  neighbor.heard is :accepted(learned) and path == [router.number] + learned.hops.value
+}
+
 // Chooses a route, and returns an update for each neighbor whose offer has changed.
 pub fn Router.announce(edit self, now: Millis) -> List<Update> {
   // Each update is the chosen path with this router in front, or else a withdrawal.
@@ -343,6 +359,9 @@ pub fn Router.announce(edit self, now: Millis) -> List<Update> {
   claim every index, before in old @neighbors {
     @neighbors[index] == Neighbor { ..before, told: @neighbors[index].told }
   }
+
+  // No offer outlives the route that it was made from.
+  claim offers_only_what_it_has(self)
 
   // Nobody gets two updates, or is told what it already knows.
   claim has_one_each(result)

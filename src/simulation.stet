@@ -7,7 +7,7 @@ import ./clock { Millis }
 import ./journal { Entry, Happening, News }
 import ./muting { History }
 import ./policy
-import ./route { Route }
+import ./route { Number, Route }
 import ./router { Neighbor, Router, Update }
 import ./scenario { NetworkId, Scenario, Session, SessionId, Step }
 
@@ -85,10 +85,15 @@ pub fn run(
   // **Offers arrive.** The last word that a router hears from a neighbor is its latest offer.
   claim if succeeds { is_in_step(result) }
 
+  // **No failed route lingers.** Once the messages have arrived, none crosses a dropped session.
+  claim if succeeds and has_all_arrived(result) {
+    every end: End { holds_no_failed_route(result, end) }
+  }
+
   var simulation = Simulation.new(scenario, block, is_recording)
   simulation.play_moment()
   while simulation.next_moment(stop) is some(moment) {
-    invariant is_paired(simulation) and is_in_step(simulation)
+    invariant is_paired(simulation) and is_in_step(simulation) and is_decided(simulation)
 
     simulation.now = moment
     simulation.play_moment()
@@ -96,6 +101,12 @@ pub fn run(
 
   if stop is :when_settled and simulation.mute_count > 0 { fail clock.OutOfTime {} }
   if stop is :at(moment) { simulation.now = moment }
+  prove every end: End {
+    if has_all_arrived(simulation) { holds_no_failed_route(simulation, end) }
+  } by {
+    held_route_is_open(simulation, end)
+  }
+
   simulation
 }
 
@@ -113,6 +124,7 @@ fn Simulation.new(scenario: Scenario, block: addr.Net, is_recording: Bool) -> Si
   claim has_distinct_neighbors(result)
   claim is_paired(result)
   claim is_in_step(result)
+  claim is_decided(result)
 
   owners = scenario.owners.get(block) else panic("the block is one of the scenario's")
   var nodes = SideTable<NetworkId, Node>.new()
@@ -141,6 +153,10 @@ fn Simulation.new(scenario: Scenario, block: addr.Net, is_recording: Bool) -> Si
 }
 
 fn Simulation.connect(edit self, id: SessionId, session: Session) {
+  proved require Int(id) == @wires.items.size and session.first != session.second
+  proved require every node in @nodes.items { node.links.size == node.router.neighbors.size }
+  claim if has_no_stray_link(old self) { has_no_stray_link(self) }
+
   first = @introduce(session.first, session.second, policy.opposite(session.role))
   second = @introduce(session.second, session.first, session.role)
   @nodes[session.first].links.push(Link { session: id, far_end: second })
@@ -167,11 +183,11 @@ fn Simulation.next_moment(self, stop: Stop) -> Millis? {
 // A router hears all of a moment's news before it decides. If it answered each message, the number
 // of messages could double at every level of providers.
 fn Simulation.play_moment(edit self) {
-  proved require is_paired(self) and is_in_step(self)
-  claim if succeeds { is_in_step(self) }
+  proved require is_paired(self) and is_in_step(self) and is_decided(self)
+  claim if succeeds { is_in_step(self) and is_decided(self) }
 
   while @take_due_action() is some(action) {
-    invariant is_paired(self) and is_in_step(self)
+    invariant is_consistent(self)
 
     match action {
       :review_mute(end) => @review_mute(end)
@@ -180,8 +196,14 @@ fn Simulation.play_moment(edit self) {
     }
   }
 
-  for network in replace(edit @undecided, Set()) {
+  deciding = replace(edit @undecided, Set())
+  for network in deciding {
     invariant is_paired(self) and is_in_step(self)
+    invariant every other: NetworkId {
+      if @nodes.get(other) is some(node) {
+        _rest.has(other) or router.offers_only_what_it_has(node.router)
+      }
+    }
 
     if @is_recording { @record_choice(network) }
     @announce(network)
@@ -191,6 +213,10 @@ fn Simulation.play_moment(edit self) {
 fn Simulation.announce(edit self, network: NetworkId) {
   proved require is_paired(self) and is_in_step(self)
   claim if succeeds { is_in_step(self) }
+  claim router.offers_only_what_it_has(@nodes[network].router)
+  claim every id, before in old @nodes.items {
+    id == Int(network) or @nodes.items[id].router == before.router
+  }
 
   updates = @nodes[network].router.announce(@now)
   for sent, update in updates {
@@ -227,20 +253,38 @@ fn Simulation.neighbor(self, end: End) -> read Neighbor {
 }
 
 fn Simulation.perform(edit self, step: Step) {
-  proved require is_paired(self) and is_in_step(self)
-  claim is_in_step(self)
+  proved require is_consistent(self)
+  claim is_consistent(self)
+
+  // A drop or a restore takes effect at both ends of its session, and at no other.
+  claim every end: End {
+    is_changed = @wires[step.session].ends.has(end) and step.change is not :delay(_)
+    is_up_at(self, end)
+      == if is_changed { step.change is :restore } else { is_up_at(old self, end) }
+  }
 
   @steps_left -= 1
   @record(:step(step))
-  ends = @wires[step.session].ends
+  [first, second] = @wires[step.session].ends
   match step.change {
-    :drop => for end in ends { @drop_session(end) }
-    :restore => for end in ends { @restore_session(end) }
+    :drop => {
+      @drop_session(first)
+      @drop_session(second)
+    }
+    :restore => {
+      @restore_session(first)
+      @restore_session(second)
+    }
     :delay(delay) => @wires[step.session].delay = delay
   }
 }
 
 fn Simulation.drop_session(edit self, end: End) {
+  proved require is_due_to_decide(self)
+  claim is_due_to_decide(self)
+  claim not is_up_at(self, end) and leaves_other_ends(end, old self, self)
+  claim told_at(self, end) is none and last_word(self, end) is none
+
   @in_flight -= @link(end).inbox.size
   @link(end).inbox.clear()
   flaps = @neighbor(end).flaps
@@ -250,6 +294,10 @@ fn Simulation.drop_session(edit self, end: End) {
 }
 
 fn Simulation.restore_session(edit self, end: End) {
+  proved require is_consistent(self)
+  claim is_consistent(self)
+  claim is_up_at(self, end) and leaves_other_ends(end, old self, self)
+
   @nodes[end.network].router.restore_session(end.neighbor)
   @note_news(end)
 }
@@ -268,8 +316,8 @@ fn Simulation.send(edit self, from: NetworkId, update: Update) {
 
 // A message's event stays on the agenda if its session drops, so there may be nothing to deliver.
 fn Simulation.deliver(edit self, end: End) {
-  proved require is_paired(self) and is_in_step(self)
-  claim is_in_step(self)
+  proved require is_consistent(self)
+  claim is_consistent(self)
 
   message = @link(end).inbox.first() else return
   if message.arrives > @now { return }
@@ -305,6 +353,9 @@ fn Simulation.schedule_review(edit self, end: End) {
 
 // Flaps since the review was scheduled may have prolonged the mute.
 fn Simulation.review_mute(edit self, end: End) {
+  proved require is_consistent(self)
+  claim is_consistent(self)
+
   if @is_muted(end) {
     @schedule_review(end)
     return
