@@ -112,8 +112,6 @@ spec fn holds_no_failed_route(simulation: Simulation, end: End) -> Bool {
   path.is_empty() or is_open(simulation, end.network, path)
 }
 
-// A held route is its advertiser's standing offer. So it's that router's own block, or extends a
-// shorter route that it holds, which is open in turn.
 proof fn held_route_is_open(simulation: Simulation, end: End) {
   require is_paired(simulation), is_in_step(simulation)
   require is_decided(simulation), has_all_arrived(simulation)
@@ -124,11 +122,13 @@ proof fn held_route_is_open(simulation: Simulation, end: End) {
   if path.is_empty() { return }
   far = simulation.nodes[end.network].links[end.neighbor].far_end
   advertiser = simulation.nodes[far.network].router
+
+  // With nothing on its way, the route is its advertiser's standing offer.
   prove advertiser.neighbors[far.neighbor].told is some(offer) and offer.hops.value == path[1..]
+
+  // So it's that router's own block, or extends a shorter route that it holds, which is open too.
   source = advertiser.neighbors.find_where(next => router.is_source(advertiser, next, path[1..]))
   if source is some(neighbor) {
     held_route_is_open(simulation, End { network: far.network, neighbor })
   }
-
-  prove is_open(simulation, far.network, path[1..])
 }

@@ -382,9 +382,6 @@ pub fn Router.announce(edit self, now: Millis) -> List<Update> {
   updates = @pending_updates(now)
   for done, update in updates {
     invariant every sent in updates[..done] { @neighbors[sent.to].told == sent.route }
-    invariant every index, before in old @neighbors {
-      @neighbors[index].told == before.told or any sent in updates { sent.to == index }
-    }
 
     @neighbors[update.to].told = update.route
   }

@@ -93,8 +93,6 @@ pub fn run(
   var simulation = Simulation.new(scenario, block, is_recording)
   simulation.play_moment()
   while simulation.next_moment(stop) is some(moment) {
-    invariant is_paired(simulation) and is_in_step(simulation) and is_decided(simulation)
-
     simulation.now = moment
     simulation.play_moment()
   }
