@@ -13,7 +13,11 @@ fn sample_router(owns_block: Bool = false) -> Router {
 
 fn path(hops: [Number]) -> Route {
   var route = Route.owned_by(hops[hops.size - 1])
-  for hop in reverse hops[..hops.size - 1] { route = route.through(hop) }
+  for hop in reverse hops[..hops.size - 1] {
+    if route.visits(hop) { panic("a test's path has no circle") }
+    route = route.through(hop)
+  }
+
   route
 }
 
