@@ -219,6 +219,14 @@ test "wrong input is refused with 2" with scenarios {
   })
 }
 
+test "a run that would pass the end of the clock is refused" with scenarios {
+  input = concat([flapping_example, "at 0s delay farm elm 30000y\n"])
+  with_tool(() => {
+    expect run_command("show -", input: input)
+      == refused("192.0.2.0/24 needs more time than the clock's 35,000 years")
+  })
+}
+
 test "a reader that goes away ends the tool with 141" with scenarios {
   with_tool(() => {
     process = start_command("show policy.txt")
