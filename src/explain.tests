@@ -57,6 +57,28 @@ test "an owner rejects its own path, and needs nobody else's" {
   ]
 }
 
+test "rejected paths are listed as they would rank, with the shorter first" {
+  source = """
+    network 1
+    network 2
+    network 3
+    network 4
+    network 5
+    block {worlds.block} at 1
+    peer 1 with 2
+    peer 1 with 3
+    customer 1 of 4
+    customer 4 of 3
+    customer 4 of 5
+    customer 5 of 2
+    """
+  expect explained(source, 1)[1..] == [
+    "loop peer 3 3 > 4 > 1 rejected, as it already contains 1",
+    "loop peer 2 2 > 5 > 4 > 1 rejected, as it already contains 1",
+    "loop provider 4 4 > 1 rejected, as it already contains 1",
+  ]
+}
+
 test "a message that's on its way is mentioned, and isn't blamed on policy" {
   expect explained("{diamond}at 0s delay 1 2 5s", 1, :at(1000)).last_items(2)
     == ["none provider 2 - no offer at the moment", "an update is due at 5.01s"]
