@@ -153,7 +153,7 @@ fn expected_lines(model: Model, network: u32) -> List<Text> {
   }
 
   neighbors = model.world.neighbors(network).sorted_by(
-    from => (model.world.cost(network, from), model.channel(from, network).held.size, from)
+    from => (model.world.cost(network, from), model.channel(from, network).heard().size, from)
   )
   var lines: List<Text> = [heading]
   for wanted in ["won", "lost", "muted", "loop", "none", "down"] {
@@ -161,7 +161,7 @@ fn expected_lines(model: Model, network: u32) -> List<Text> {
       (kind, reason) = expected_verdict(model, from, network)
       if kind != wanted { continue }
       channel = model.channel(from, network)
-      heard = channel.held + channel.looped
+      heard = channel.heard()
       path = if heard.is_empty() { "-" } else { worlds.path_words(heard) }
       lines.push("{kind} {roles[model.world.cost(network, from)]} {from} {path} {reason}")
       if kind != "muted" and channel.faded(model.script, model.now) >= 1_000_000 {

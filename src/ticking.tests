@@ -213,6 +213,9 @@ fn Model.send(edit self) {
   }
 }
 
+// The latest path that arrived, whether it was accepted or not.
+pub fn Channel.heard(self) -> List<u32> { @held + @looped }
+
 fn Channel.has_due_letter(self, now: Int) -> Bool {
   @letters.first() is some(letter) and letter.due <= now
 }
