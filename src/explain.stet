@@ -61,7 +61,10 @@ fn Decision.place(self, index: Size) -> (Int, Int, Int, Int) {
 }
 
 fn path_length(neighbor: Neighbor) -> Size {
-  if neighbor.heard is :accepted(route) { route.hops.size } else { 0 }
+  match neighbor.heard {
+    :accepted(route) | :rejected(route) => route.hops.size
+    :nothing => 0
+  }
 }
 
 // A neighbor's row, and any notes that go below its reason.
