@@ -62,6 +62,12 @@ test "a step names a session by its ends, in either order" {
     == "`5` isn't a time in whole milliseconds, such as 250ms, 90s or 1h30m"
 }
 
+test "a time with a part of a microsecond is refused, like any other part of a millisecond" {
+  word = each("999us", "500ns", "1.0005ms", "1.0000001s")
+  expect complaint("peer ash with 2\nat 0s delay ash 2 {word}")
+    == "`{word}` isn't a time in whole milliseconds, such as 250ms, 90s or 1h30m"
+}
+
 test "a muting line sets what it names, and leaves the rest" {
   expect parse("muting half-life 1s change 7").settings()
     == muting.Settings { half_life: 1000, change_cost: 7 }
