@@ -14,7 +14,13 @@ pub fn after(start: Millis, wait: Millis) -> Millis {
 }
 
 // Reads a time such as 250ms, 90s or 1h30m.
-pub fn parse(word: Str) -> Millis? { from_duration(try time.parse_duration(word)) }
+pub fn parse(word: Str) -> Millis? {
+  duration = try time.parse_duration(word)
+
+  // The library rounds down to a microsecond. If it did, the negative has rounded the other way.
+  if time.parse_duration("-{word.trim_prefix("+")}") != -duration { return none }
+  from_duration(duration)
+}
 
 pub fn from_duration(duration: Duration) -> Millis? {
   if duration.micros() % 1000 == 0 { Millis.of(duration.ms()) } else { none }
