@@ -1,0 +1,30 @@
+#!/bin/sh
+# Runs the built program, $PROGRAM, on one network with a great many neighbors. Each run takes a
+# second or two, and would take many minutes if its work grew with the square of their number.
+set -eu
+
+n=300000
+
+run() {
+  timeout 60 "$PROGRAM" "$@" > out || { echo "routes $*: failed, or took over a minute" >&2; exit 1; }
+}
+
+# Network 1 is the hub, and the others pay it. 2 has the block.
+awk -v n=$n 'BEGIN {
+  for (i = 1; i <= n; i++) print "network", i
+  for (i = 2; i <= n; i++) print "customer", i, "of 1"
+  print "block 192.0.2.0/24 at 2"
+}' > star
+
+# Each session drops and comes back, at a moment of its own.
+awk -v n=$n 'BEGIN {
+  for (i = 3; i <= n; i++) print "at", i "s drop 1", i "\nat", i "s500ms restore 1", i
+}' | cat star - > flaps
+
+run show flaps
+[ "$(grep -c 'via provider' out)" = $((n - 2)) ]
+
+# The hub loses its route, and each neighbor is told why it offers nothing.
+echo "at 1m drop 1 2" | cat star - > lost
+run explain lost
+[ "$(grep -c 'provider 1  -  it has no route to offer' out)" = $((n - 2)) ]
