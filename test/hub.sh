@@ -28,3 +28,23 @@ run show flaps
 echo "at 1m drop 1 2" | cat star - > lost
 run explain lost
 [ "$(grep -c 'provider 1  -  it has no route to offer' out)" = $((n - 2)) ]
+
+# The same goes for every command, whatever the neighbors are to the hub. Here they all have the
+# block too, so each drop costs the hub a route that it could have chosen.
+n=150000
+for relationship in 'customer %d of 1' 'peer %d with 1' 'customer 1 of %d'; do
+  awk -v n=$n -v relationship="$relationship" 'BEGIN {
+    print "network 1"
+    for (i = 2; i <= n; i++) {
+      printf "network %d\n" relationship "\nblock 192.0.2.0/24 at %d\n", i, i, i
+      print "at", i "s drop 1", i "\nat", i "s500ms restore 1", i
+    }
+  }' > owners
+
+  run show owners -n 1
+  grep -q '  1 > 2$' out
+  run explain owners -n 1
+  [ "$(grep -c '^  lost' out)" = $((n - 2)) ]
+  run log owners -n 1
+  [ "$(grep -c 'penalty at 1000' out)" = $((n - 1)) ]
+done
