@@ -28,6 +28,10 @@ pub type Router {
   pub readonly owns_block: Bool,
   pub readonly settings: Settings,
   pub readonly neighbors: List<Neighbor> = [],
+
+  // These let a router with thousands of neighbors look at just the few that matter.
+  announced: Choice? = none,   // its last choice, until there's news from the neighbor it chose
+  watched: Set<Size> = Set(),  // the neighbors with news since then, or a better route that's muted
 }
   // **No circles.** A router never holds a usable path that contains its own number.
   claim every neighbor in @neighbors {
@@ -43,6 +47,15 @@ pub type Router {
   claim every neighbor in @neighbors { neighbor.is_up or neighbor.heard is :nothing }
   claim every neighbor in @neighbors { neighbor.is_up or neighbor.told is none }
 
+  // While a choice stands, only a watched neighbor can displace it or lack the right offer.
+  claim every index in @watched { index < @neighbors.size }
+  claim if @announced is some(choice) { can_choose(self, choice) }
+  claim if @announced is some(choice) {
+    every index, neighbor in @neighbors {
+      @watched.has(index) or is_settled(self, neighbor, choice)
+    }
+  }
+
   // No method, including any that's added later, changes who the router or its neighbors are.
   claim every method { keeps_identities(old self, self) }
 
@@ -53,6 +66,26 @@ pub type Router {
       index < @neighbors.size and keeps_mute(@settings, before.flaps, @neighbors[index].flaps)
     }
   }
+
+spec fn can_choose(router: Router, choice: Choice) -> Bool {
+  (choice is :own_block) == router.owns_block
+    and if choice is :via(index) {
+      router.neighbors.get(index) is some(source) and source.heard is :accepted(_)
+    }
+}
+
+spec fn is_settled(router: Router, neighbor: Neighbor, choice: Choice) -> Bool {
+  not is_threat(router, neighbor, choice) and is_offer_of(router, choice, neighbor, neighbor.told)
+}
+
+// Whether this neighbor has a route that beats the choice, or would if it weren't muted.
+spec fn is_threat(router: Router, rival: Neighbor, choice: Choice) -> Bool {
+  match choice {
+    :own_block => false
+    :via(index) => router.neighbors.get(index) is some(source) and outranks(rival, source)
+    :no_route => rival.heard is :accepted(_)
+  }
+}
 
 pub spec fn keeps_identities(before: Router, after: Router) -> Bool {
   after.number == before.number
@@ -92,6 +125,7 @@ pub fn Router.add_neighbor(edit self, number: Number, role: Role) -> Size {
   claim result == (old @neighbors).size
   claim @neighbors == old @neighbors + [Neighbor { number, role }]
 
+  @announced = none
   @neighbors.push(Neighbor { number, role })
   @neighbors.size - 1
 }
@@ -138,7 +172,16 @@ pub fn Router.receive(edit self, from: Size, route: Route?, now: Millis) {
     some(path) => :accepted(path)
   }
 
+  @watch(from)
   @neighbors[from].hear(heard, @settings, now)
+}
+
+// Has the next decision look at this neighbor, or at all of them if it's the chosen one.
+fn Router.watch(edit self, index: Size) {
+  require index < @neighbors.size
+
+  _ = @watched.add(index)
+  if @announced == :via(index) { @announced = none }
 }
 
 // A route flaps when it's lost or its path changes. Its first appearance or its return is free.
@@ -159,6 +202,7 @@ pub fn Router.drop_session(edit self, index: Size, now: Millis) {
   claim is_charged_rightly(@settings, (old @neighbors)[index], @neighbors[index], now)
   claim changes_only(index, old self, self)
 
+  @watch(index)
   edit neighbor = @neighbors[index]
   neighbor.hear(:nothing, @settings, now)
   neighbor.told = none
@@ -169,6 +213,7 @@ pub fn Router.restore_session(edit self, index: Size) {
   claim @neighbors[index] == Neighbor { ..(old @neighbors)[index], is_up: true }
   claim changes_only(index, old self, self)
 
+  @watch(index)
   @neighbors[index].is_up = true
 }
 
@@ -178,9 +223,14 @@ pub fn Router.is_muted(self, neighbor: Neighbor, now: Millis) -> Bool {
 
 // Returns none if this neighbor has no route that may be chosen.
 pub fn Router.merit(self, neighbor: Neighbor, now: Millis) -> Merit? {
-  :accepted(route) = neighbor.heard else return none
-  if @is_muted(neighbor, now) { return none }
-  Merit { role: neighbor.role, length: route.hops.size, neighbor: neighbor.number }
+  merit = try neighbor.merit()
+  if @is_muted(neighbor, now) { none } else { merit }
+}
+
+// The merit of its accepted route, even if that's muted.
+fn Neighbor.merit(self) -> Merit? {
+  :accepted(route) = @heard else return none
+  Merit { role: @role, length: route.hops.size, neighbor: @number }
 }
 
 pub spec fn is_usable(router: Router, neighbor: Neighbor, now: Millis) -> Bool {
@@ -227,6 +277,8 @@ pub fn Router.choose(self, now: Millis) -> Choice {
   }
 
   if @owns_block { return :own_block }
+  if @announced is some(choice) and @is_still_best(choice, now) { return choice }
+
   var best: (Size, Merit)? = none
   for index, neighbor in @neighbors {
     invariant if best is some((at, leader)) { at < index and @merit(@neighbors[at], now) == leader }
@@ -244,6 +296,24 @@ pub fn Router.choose(self, now: Millis) -> Choice {
   }
 
   if best is some((index, _)) { :via(index) } else { :no_route }
+}
+
+fn Router.is_still_best(self, choice: Choice, now: Millis) -> Bool {
+  if choice is :via(index) and @is_muted(@neighbors[index], now) { return false }
+  @watched.all(index => {
+    rival = @neighbors[index]
+    not @is_threatened_by(rival, choice) or @is_muted(rival, now)
+  })
+}
+
+fn Router.is_threatened_by(self, rival: Neighbor, choice: Choice) -> Bool {
+  merit = rival.merit() else return false
+  match choice {
+    :own_block => false
+    :via(index) =>
+      policy.beats(merit, @neighbors[index].merit() else panic("only an accepted route is chosen"))
+    :no_route => true
+  }
 }
 
 // The whole path of a choice, beginning with this router.
@@ -268,8 +338,12 @@ fn Router.may_offer(self, choice: Choice, to: Neighbor) -> Bool {
 
 // Whether `offer` is exactly what this neighbor should have from the router.
 spec fn is_right_offer(router: Router, to: Neighbor, offer: Route?, now: Millis) -> Bool {
+  is_offer_of(router, router.choose(now), to, offer)
+}
+
+spec fn is_offer_of(router: Router, choice: Choice, to: Neighbor, offer: Route?) -> Bool {
   if not to.is_up { return offer is none }
-  match router.choose(now) {
+  match choice {
     :own_block => offer is some(route) and route.hops.value == [router.number]
     :via(index) => {
       source = router.neighbors.get(index) else return false
@@ -282,31 +356,49 @@ spec fn is_right_offer(router: Router, to: Neighbor, offer: Route?, now: Millis)
   }
 }
 
+spec fn has_no_repeat(indexes: [Size]) -> Bool {
+  every i in 0..indexes.size {
+    every j in 0..i { indexes[i] != indexes[j] }
+  }
+}
+
 spec fn has_one_each(updates: [Update]) -> Bool {
   every i in 0..updates.size {
     every j in 0..i { updates[i].to != updates[j].to }
   }
 }
 
-fn Router.pending_updates(self, now: Millis) -> List<Update> {
-  claim every update in result {
-    update.to < @neighbors.size and is_right_offer(self, @neighbors[update.to], update.route, now)
-  }
-
+// The neighbors, in order, whose offer may be out of date or whose route may beat this choice.
+fn Router.in_doubt(self, choice: Choice) -> List<Size> {
+  claim every index in result { index < @neighbors.size }
+  claim has_no_repeat(result)
   claim every index, neighbor in @neighbors {
-    is_right_offer(self, neighbor, neighbor.told, now)
-      or any update in result { update.to == index }
+    result.has(index) or is_settled(self, neighbor, choice)
   }
 
-  claim has_one_each(result)
+  if @announced == choice { return @watched.keys().sorted() }
+  List.filled_by(@neighbors.size, index => index)
+}
+
+fn Router.updates_for(self, choice: Choice, recipients: [Size]) -> List<Update> {
+  claim every update in result {
+    update.to < @neighbors.size and is_offer_of(self, choice, @neighbors[update.to], update.route)
+  }
+
+  claim every to in recipients {
+    is_offer_of(self, choice, @neighbors[to], @neighbors[to].told)
+      or any update in result { update.to == to }
+  }
+
+  claim if has_no_repeat(recipients) { has_one_each(result) }
   claim every update in result { update.route != @neighbors[update.to].told }
 
-  choice = @choose(now)
   route = @route_for(choice)
   var updates = List<Update>()
-  for to, neighbor in @neighbors {
-    invariant every update in updates { update.to < to }
+  for done, to in recipients {
+    invariant every update in updates { recipients[..done].has(update.to) }
 
+    neighbor = @neighbors[to]
     offer = if @may_offer(choice, neighbor) { route } else { none }
     if offer != neighbor.told { updates.push(Update { to, route: offer }) }
   }
@@ -379,12 +471,33 @@ pub fn Router.announce(edit self, now: Millis) -> List<Update> {
     }
   }
 
-  updates = @pending_updates(now)
+  choice = @choose(now)
+  doubtful = @in_doubt(choice)
+  updates = @updates_for(choice, doubtful)
+  threats = Set.of(doubtful.filter(index => @is_threatened_by(@neighbors[index], choice)))
+  prove every index, neighbor in @neighbors {
+    is_offer_of(self, choice, neighbor, neighbor.told)
+      or any update in updates { update.to == index }
+  }
+
   for done, update in updates {
     invariant every sent in updates[..done] { @neighbors[sent.to].told == sent.route }
+    invariant every index, before in old @neighbors {
+      @neighbors[index].told == before.told or any sent in updates { sent.to == index }
+    }
 
     @neighbors[update.to].told = update.route
   }
 
+  prove every index, before in old @neighbors {
+    is_offer_of(old self, choice, before, @neighbors[index].told)
+  }
+
+  prove every index, before in old @neighbors {
+    @neighbors[index] == Neighbor { ..before, told: @neighbors[index].told }
+  }
+
+  @announced = choice
+  @watched = threats
   updates
 }
