@@ -78,6 +78,7 @@ pub fn run(
   }
 
   claim if succeeds { has_no_stray_link(result) }
+  claim if succeeds { result.wires.items.size == scenario.sessions.size }
 
   // So a neighbor's number can always break a tie, as a true verdict needs.
   claim if succeeds { has_distinct_neighbors(result) }
@@ -119,6 +120,7 @@ fn Simulation.new(scenario: Scenario, block: addr.Net, is_recording: Bool) -> Si
   claim has_listed_routers(result, scenario, block)
   claim every id, session in scenario.sessions { is_connected(result, id, session) }
   claim has_no_stray_link(result)
+  claim result.wires.items.size == scenario.sessions.size
   claim has_distinct_neighbors(result)
   claim is_paired(result)
   claim is_in_step(result)
