@@ -65,6 +65,19 @@ pub type Simulation {
   // Once the sessions are connected, nothing that happens in a run changes who is what to whom.
   claim every method except [connect, introduce, link] { has_same_wiring(old self, self) }
 
+  // No message, decision or end of a mute takes a session down or up. The script's steps do that.
+  claim every method except [
+    connect,
+    introduce,
+    link,
+    play_moment,
+    perform,
+    drop_session,
+    restore_session,
+  ] {
+    every end: End { is_up_at(self, end) == is_up_at(old self, end) }
+  }
+
 pub fn run(
   scenario: Scenario,
   block: addr.Net,
