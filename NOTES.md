@@ -17,7 +17,7 @@ The spec is a short brief, so these were decided here. The owner may want them o
 6. The reason given for a route's win or loss is the true one.
 
 ## Other rules that a user would notice
-- A router hears everything that reaches it at one moment before it decides. Within a moment, mutes end first, then the script's steps run in the order of their lines, and then messages arrive.
+- A router hears everything that reaches it at one moment before it decides. Within a moment, mutes end first, then the script's steps run in the order of their lines, and then messages arrive. Messages with a delay of 0 arrive in a further round of the same moment, and routers decide again after each round.
 - A router offers its route back to the neighbor that it came from, where the policy allows, and that neighbor rejects it.
 - A rejected path replaces the neighbor's earlier route, and so counts as losing it. So does a dropped session. A route's first appearance and its return cost nothing.
 - A penalty belongs to a router, a neighbor and a block. It outlasts the session, and is rounded down to a millionth of a point.

@@ -45,6 +45,33 @@ test "a network's log is the script's steps and its own lines" (seed: u64) {
   expect logged(source, [network], :when_quiet, prefix) == expected
 }
 
+test "with no delay, a router decides in each round of a moment, and each new path is a flap" {
+  source = """
+    network 1
+    network 2
+    network 3
+    network 4
+    block {worlds.block} at 1
+    peer 1 with 3
+    customer 1 of 2
+    customer 2 of 3
+    customer 4 of 3
+    at 0s delay 1 3 0s
+    at 0s delay 1 2 0s
+    at 0s delay 2 3 0s
+    """
+  expect logged(source, [3, 4], :when_quiet).filter(line => not line.contains("*")) == [
+    "0s 3 is offered 1",
+    "0s 3 now uses 3 > 1",
+    "0s 3 is offered 2 > 1",
+    "0s 3 now uses 3 > 2 > 1",
+    "10ms 4 is offered 3 > 1",
+    "10ms 4 is offered 3 > 2 > 1",
+    "10ms 4 puts 3's penalty at 500",
+    "10ms 4 now uses 4 > 3 > 2 > 1",
+  ]
+}
+
 test "a flap that finds the penalty at the ceiling adds nothing, and so has no line" {
   // The first withdrawal is slow, so everything after it reaches 3 at the same moment.
   source = """
