@@ -5,6 +5,7 @@ The spec is a short brief, so these were decided here. The owner may want them o
 
 - **How are routes ranked?** A network's own block comes first. Then a customer's route beats a peer's, which beats a provider's. Then the shorter path wins, and then the neighbor with the lower number.
 - **What is a flap, and what does it cost?** Losing a neighbor's route costs 1000, and a change of its path costs 500. A route is muted above 2000 and reused below 750. The penalty halves every 15 minutes, and stops at 12000. These are the figures that routers commonly ship with, and a scenario can set each one.
+- **Should the first spread of routes count as flapping?** It does. A router passes on each better route as it finds it, and each change costs a penalty. So with uneven delays, routes can be muted and networks left with no route though no session ever dropped, until `--settled` waits that out. The alternatives are to start from settled routes with no penalties, or to have routers wait between advertisements.
 - **Which moment is explained?** The first one after the script at which no message is on its way, so that the mutes which the script caused still show. Options choose another.
 - **May customers form a ring, where each pays the next?** Yes. Routes still settle under this ranking, so it isn't refused.
 
@@ -22,8 +23,8 @@ The spec is a short brief, so these were decided here. The owner may want them o
 - A rejected path replaces the neighbor's earlier route, and so counts as losing it. So does a dropped session. A route's first appearance and its return cost nothing.
 - A penalty belongs to a router, a neighbor and a block. It outlasts the session, and is rounded down to a millionth of a point.
 - A stable route can be muted because a better one flaps, since its advertiser keeps switching between the two.
-- Dropping a session that's down, or restoring one that's up, does nothing.
+- Dropping a session that's down, or restoring one that's up, does nothing, though `log` still lists the step.
 - `explain` lists a network's neighbors in the order won, lost, muted, loop, none and down, and within each kind as their routes would rank. Penalties are printed in whole points, rounded down, and `explain` leaves out one that's below a point.
 - `log` prints a penalty whenever it rises. A flap that finds it exactly at the ceiling adds nothing, and has no such line.
 - Blocks don't affect each other, even if they overlap. Each is simulated and reported alone, with its own stopping time.
-- The clock counts whole milliseconds, and ends after about 35,000 years. A run that needs more is an error.
+- The clock counts whole milliseconds, and ends after about 35,000 years. A run that sends a message which would arrive after that is an error, even if `--at` stops it sooner. So is `--settled` with a mute that lasts longer.
