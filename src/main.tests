@@ -153,6 +153,91 @@ test "log follows a route through a flap, a mute and its return" with scenarios 
   })
 }
 
+// 20 hears of 10's block from six customers, worst first, and passes each path on to 30 and 40.
+fn uneven_spread(steps: Str = "") -> Text {
+  var text = ""
+  for number in [10, 1, 2, 3, 4, 5, 6, 20, 30, 40] { text.add("network {number}\n") }
+  text.add("block 192.0.2.0/24 at 10\n")
+  for middle in 1..=6 { text.add("customer 10 of {middle}\n") }
+  for customer in [1, 2, 3, 4, 5, 6, 30, 40] { text.add("customer {customer} of 20\n") }
+  for middle in 1..=6 { text.add("at 0ms delay 10 {middle} {70 - 10 * middle}ms\n") }
+  text + steps
+}
+
+test "the first spread of routes leaves no network without one" with scenarios {
+  with_tool(() => {
+    expect run_command("show -", input: uneven_spread()) == printed("""
+      192.0.2.0/24 at 120ms
+
+      10  own block     10
+      1   via customer  1 > 10
+      2   via customer  2 > 10
+      3   via customer  3 > 10
+      4   via customer  4 > 10
+      5   via customer  5 > 10
+      6   via customer  6 > 10
+      20  via customer  20 > 1 > 10
+      30  via provider  30 > 20 > 1 > 10
+      40  via provider  40 > 20 > 1 > 10
+      """)
+  })
+}
+
+test "a step at 0s, a delay or a step that changes nothing doesn't end starting up" with scenarios {
+  input = uneven_spread("""
+    at 0ms drop 40 20
+    at 1ms drop 40 20
+    at 2ms restore 30 20
+    at 3ms delay 30 20 15ms
+    """)
+  with_tool(() => {
+    expect run_command("explain - -n 30", input: input) == printed("""
+      192.0.2.0/24 at 120ms
+
+      30 uses 30 > 20 > 1 > 10
+        won  provider 20  20 > 1 > 10  the only usable route
+      """)
+  })
+}
+
+test "restoring a session that began down ends starting up" with scenarios {
+  input = uneven_spread("at 0ms drop 10 1\nat 60000ms restore 10 1")
+  with_tool(() => {
+    expect run_command("explain - -n 30", input: input) == printed("""
+      192.0.2.0/24 at 1m0.12s
+
+      30 uses 30 > 20 > 1 > 10
+        won  provider 20  20 > 1 > 10  the only usable route
+                                       penalty 499
+      """)
+  })
+}
+
+test "from the moment of a drop anywhere, the rest of the first spread costs" with scenarios {
+  with_tool(() => {
+    outcome = run_command("log - -n 30", input: uneven_spread("at 60ms drop 40 20"))
+    expect outcome.stdout.ends_with("""
+      30ms  30  is offered 20 > 6 > 10
+      30ms  30  now uses 30 > 20 > 6 > 10
+      40ms  30  is offered 20 > 5 > 10
+      40ms  30  now uses 30 > 20 > 5 > 10
+      50ms  30  is offered 20 > 4 > 10
+      50ms  30  now uses 30 > 20 > 4 > 10
+      60ms  *   the session between 40 and 20 drops
+      60ms  30  is offered 20 > 3 > 10
+      60ms  30  puts 20's penalty at 500
+      60ms  30  now uses 30 > 20 > 3 > 10
+      70ms  30  is offered 20 > 2 > 10
+      70ms  30  puts 20's penalty at 999
+      70ms  30  now uses 30 > 20 > 2 > 10
+      80ms  30  is offered 20 > 1 > 10
+      80ms  30  puts 20's penalty at 1499
+      80ms  30  now uses 30 > 20 > 1 > 10
+
+      """)
+  })
+}
+
 fn expected_row(model: ticking.Model, network: u32) -> Text {
   path = model.paths().get(network) else return "{network} no route"
   if path.size == 1 { return "{network} own block {network}" }
