@@ -238,6 +238,23 @@ test "from the moment of a drop anywhere, the rest of the first spread costs" wi
   })
 }
 
+test "if no session goes down or up after 0s, every report is as with muting off" (seed: u64)
+    with scenarios {
+  var rng = random.new(seed)
+  world = worlds.random_world(edit rng)
+  script = world.calm_script(edit rng)
+  unmuted = worlds.Script { ..script, muting: none }
+  stops: List<Text> = ["", "--settled", "--at {rng.below(200)}ms"]
+  stop = stops[rng.below(stops.size)]
+  with_tool(() => {
+    for command in ["show", "explain", "log"] {
+      outcome = run_command("{command} - {stop}", input: world.text() + script.text())
+      expect outcome.exit_code == 0
+      expect outcome == run_command("{command} - {stop}", input: world.text() + unmuted.text())
+    }
+  })
+}
+
 fn expected_row(model: ticking.Model, network: u32) -> Text {
   path = model.paths().get(network) else return "{network} no route"
   if path.size == 1 { return "{network} own block {network}" }

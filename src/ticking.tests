@@ -243,6 +243,7 @@ fn Channel.hold(edit self, path: [u32], script: Script, now: Int) -> List<Text> 
   muting = script.muting else return []
   cost = if path.is_empty() { muting.withdrawal } else { muting.change }
   if lost.is_empty() or path == lost or cost == 0 { return [] }
+  if not (script.end_of_starting_up() is some(end) and end <= now) { return [] }
   if @faded(script, now) == muting.ceiling * 1_000_000 { return [] }
 
   @penalty = min(@faded(script, now) + cost * 1_000_000, muting.ceiling * 1_000_000)

@@ -110,11 +110,36 @@ fn Muting.figures(self) -> List<Text> {
 // The cues are in the order of their lines, and `end` is the time of the latest.
 pub data Script { muting: Muting?, cues: List<Cue>, end: Int }
 
+fn Script.new(muting: Muting?, take cues: List<Cue>) -> Script {
+  end = cues.map(cue => cue.time).max() else 0
+  Script { muting, cues, end }
+}
+
 pub fn World.random_script(self, edit rng: random.Rng) -> Script {
   var cues = if rng.chance(0.6) { @scattered_cues(edit rng) } else { @storm_cues(edit rng) }
+  if rng.chance(0.3) { cues.append(@calm_cues(edit rng)) }
   if rng.chance(0.5) { rng.shuffle(edit cues) }
-  end = cues.map(cue => cue.time).max() else 0
-  Script { muting: if rng.chance(0.2) { none } else { random_muting(edit rng) }, cues, end }
+  Script.new(if rng.chance(0.2) { none } else { random_muting(edit rng) }, cues)
+}
+
+// A script in which no session goes down or up after 0s.
+pub fn World.calm_script(self, edit rng: random.Rng) -> Script {
+  Script.new(random_muting(edit rng), @calm_cues(edit rng))
+}
+
+// Sessions begin with uneven delays, and some begin down. Later cues change only the delays.
+fn World.calm_cues(self, edit rng: random.Rng) -> List<Cue> {
+  var cues = List<Cue>()
+  for tie in @ties {
+    act: Act = if rng.chance(0.15) { :drop } else { :restore }
+    if rng.chance(0.2) { cues.push(Cue { time: 0, tie, act: :drop }) }
+    for time in [0, 5 * rng.below(20)] {
+      cues.push(Cue { time, tie, act })
+      cues.push(Cue { time, tie, act: :delay(5 * rng.below(12)) })
+    }
+  }
+
+  cues
 }
 
 // Cues come about as often as messages arrive, so they often meet some on their way. With a short
@@ -162,6 +187,19 @@ pub fn Script.with_short_mutes(self) -> Script {
     ..self,
     muting: @muting.map(set => Muting { ..set, half_life: min(set.half_life, 100) }),
   }
+}
+
+// The first moment after 0s at which a session goes down or comes up.
+pub fn Script.end_of_starting_up(self) -> Int? {
+  var dropped = Set<Tie>()
+  for cue in @cues.sorted_by(cue => cue.time) {
+    was_down = dropped.has(cue.tie)
+    if cue.act is :drop { _ = dropped.add(cue.tie) }
+    if cue.act is :restore { _ = dropped.swap_remove(cue.tie) }
+    if cue.time > 0 and dropped.has(cue.tie) != was_down { return cue.time }
+  }
+
+  none
 }
 
 pub fn Script.text(self) -> Text {
