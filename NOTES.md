@@ -5,7 +5,6 @@ The spec is a short brief, so these were decided here. The owner may want them o
 
 - **How are routes ranked?** A network's own block comes first. Then a customer's route beats a peer's, which beats a provider's. Then the shorter path wins, and then the neighbor with the lower number.
 - **What is a flap, and what does it cost?** Losing a neighbor's route costs 1000, and a change of its path costs 500. A route is muted above 2000 and reused below 750. The penalty halves every 15 minutes, and stops at 12000. These are the figures that routers commonly ship with, and a scenario can set each one.
-- **Should the first spread of routes count as flapping?** It does. A router passes on each better route as it finds it, and each change costs a penalty. So with uneven delays, routes can be muted and networks left with no route though no session ever dropped, until `--settled` waits that out. The alternatives are to start from settled routes with no penalties, or to have routers wait between advertisements.
 - **Which moment is explained?** The first one after the script at which no message is on its way, so that the mutes which the script caused still show. Options choose another.
 - **May customers form a ring, where each pays the next?** Yes. Routes still settle under this ranking, so it isn't refused.
 
@@ -16,6 +15,8 @@ The spec is a short brief, so these were decided here. The owner may want them o
 4. A router uses the best route that it may, and offers it to every neighbor that may have it.
 5. A failed route doesn't linger: once the messages have arrived, no route crosses a dropped session.
 6. The reason given for a route's win or loss is the true one.
+7. No route has a penalty or is muted while a run is starting up, which lasts until the first step, later than 0s, that takes any session down or up. So if there's no such step, every report is the same as with `muting off`.
+8. Once starting up has ended, it never begins again, and every flap costs its full penalty at every router, up to the ceiling.
 
 ## Other rules that a user would notice
 - A router hears everything that reaches it at one moment before it decides. Within a moment, mutes end first, then the script's steps run in the order of their lines, and then messages arrive. Messages with a delay of 0 arrive in a further round of the same moment, and routers decide again after each round.

@@ -45,7 +45,7 @@ test "a network's log is the script's steps and its own lines" (seed: u64) {
   expect logged(source, [network], :when_quiet, prefix) == expected
 }
 
-test "with no delay, a router decides in each round of a moment, and each new path is a flap" {
+test "with no delay, a router decides in each round, and after starting up each new path is a flap" {
   source = """
     network 1
     network 2
@@ -67,8 +67,15 @@ test "with no delay, a router decides in each round of a moment, and each new pa
     "0s 3 now uses 3 > 2 > 1",
     "10ms 4 is offered 3 > 1",
     "10ms 4 is offered 3 > 2 > 1",
-    "10ms 4 puts 3's penalty at 500",
     "10ms 4 now uses 4 > 3 > 2 > 1",
+  ]
+
+  late = "{source}\nat 0s drop 1 3\nat 0s drop 1 2\nat 1s restore 1 3\nat 1s restore 1 2"
+  expect logged(late, [4], :when_quiet).filter(line => not line.contains("*")) == [
+    "1.01s 4 is offered 3 > 1",
+    "1.01s 4 is offered 3 > 2 > 1",
+    "1.01s 4 puts 3's penalty at 500",
+    "1.01s 4 now uses 4 > 3 > 2 > 1",
   ]
 }
 

@@ -64,12 +64,21 @@ test "a muted route is avoided, until --settled waits the mute out" with scenari
   with_tool(() => {
     expect run_command("show flapping.txt -n elm")
       == printed("192.0.2.0/24 at 6m0.01s\n\nelm  via peer  elm > delta > farm")
-
-    // atlas's own route to farm came and went whenever cedar's did, so cedar has muted that too.
-    expect run_command("show flapping.txt -n cedar").stdout.ends_with("cedar  no route\n")
     expect run_command("show flapping.txt -n elm --settled").stdout
       .ends_with("elm  via customer  elm > farm\n")
     expect run_command("show flapping.txt --settled --at 1s").exit_code == 2
+  })
+}
+
+// atlas's own route to farm comes and goes whenever cedar's does. cedar loses it three times, and
+// the first is at 40ms, while routes are spreading.
+test "a stable route is muted along with one that flaps, if enough of its losses count"
+    with scenarios {
+  with_tool(() => {
+    expect run_command("show flapping.txt -n cedar").stdout.ends_with("cedar > atlas > farm\n")
+
+    input = concat([flapping_example, "at 1ms drop elm delta\nat 1ms restore elm delta\n"])
+    expect run_command("show - -n cedar", input: input).stdout.ends_with("cedar  no route\n")
   })
 }
 
@@ -99,10 +108,10 @@ test "explain says when a mute will end" with scenarios {
       192.0.2.0/24 at 6m0.01s
 
       elm uses elm > delta > farm
-        won    peer delta      delta > farm  the only usable route
-        muted  customer farm   farm          penalty 2619, muted until it's below 750 at 33m3.695s
-        none   provider cedar  -             it has no route to offer
-                                             penalty 1742
+        won    peer delta      delta > farm          the only usable route from a peer
+        lost   provider cedar  cedar > atlas > farm  a peer's route beats a provider's
+                                                     penalty 1742
+        muted  customer farm   farm                  penalty 2619, muted until it's below 750 at 33m3.695s
       """)
   })
 }

@@ -131,12 +131,13 @@ pub fn Router.add_neighbor(edit self, number: Number, role: Role) -> Size {
 }
 
 // **Flaps cost, and nothing else does.** Losing a route costs a withdrawal, whatever the cause, and
-// a new path in its place costs a change.
+// a new path in its place costs a change. Nothing is a flap while the run is starting up.
 spec fn is_charged_rightly(
   settings: Settings,
   before: Neighbor,
   after: Neighbor,
   now: Millis,
+  is_starting_up: Bool,
 ) -> Bool {
   cost: Int = match (before.heard, after.heard) {
     (:accepted(was), :accepted(route)) => if route == was { 0 } else { settings.change_cost }
@@ -144,7 +145,7 @@ spec fn is_charged_rightly(
     else => 0
   }
 
-  if cost == 0 { return after.flaps == before.flaps }
+  if is_starting_up or cost == 0 { return after.flaps == before.flaps }
   total = before.flaps.penalty(settings, now) + cost * muting.point
   after.flaps.last_flap == now
     and after.flaps.penalty(settings, now) == min(total, settings.ceiling * muting.point)
@@ -154,7 +155,13 @@ spec fn is_charged_rightly(
 
 // Takes in a neighbor's advertisement or withdrawal. Even a rejected path replaces the neighbor's
 // earlier one, since the neighbor no longer uses that.
-pub fn Router.receive(edit self, from: Size, route: Route?, now: Millis) {
+pub fn Router.receive(
+  edit self,
+  from: Size,
+  route: Route?,
+  now: Millis,
+  is_starting_up: Bool = false,
+) {
   require @neighbors[from].is_up
   claim match route {
     none => @neighbors[from].heard is :nothing
@@ -162,7 +169,7 @@ pub fn Router.receive(edit self, from: Size, route: Route?, now: Millis) {
     some(path) => @neighbors[from].heard == :accepted(path)
   }
 
-  claim is_charged_rightly(@settings, (old @neighbors)[from], @neighbors[from], now)
+  claim is_charged_rightly(@settings, (old @neighbors)[from], @neighbors[from], now, is_starting_up)
   claim @neighbors[from].is_up and @neighbors[from].told == (old @neighbors)[from].told
   claim changes_only(from, old self, self)
 
@@ -173,7 +180,7 @@ pub fn Router.receive(edit self, from: Size, route: Route?, now: Millis) {
   }
 
   @watch(from)
-  @neighbors[from].hear(heard, @settings, now)
+  @neighbors[from].hear(heard, @settings, now, is_starting_up)
 }
 
 // Has the next decision look at this neighbor, or at all of them if it's the chosen one.
@@ -190,21 +197,33 @@ fn flap_cost(before: Heard, after: Heard, settings: Settings) -> u32 {
   if after is :accepted(_) { settings.change_cost } else { settings.withdrawal_cost }
 }
 
-fn Neighbor.hear(edit self, take heard: Heard, settings: Settings, now: Millis) {
+fn Neighbor.hear(
+  edit self,
+  take heard: Heard,
+  settings: Settings,
+  now: Millis,
+  is_starting_up: Bool,
+) {
   cost = flap_cost(@heard, heard, settings)
-  if cost > 0 { @flaps = @flaps.after_flap(settings, now, cost) }
+  if cost > 0 and not is_starting_up { @flaps = @flaps.after_flap(settings, now, cost) }
   @heard = heard
 }
 
 // Both ends of a dropped session forget what they told each other.
-pub fn Router.drop_session(edit self, index: Size, now: Millis) {
+pub fn Router.drop_session(edit self, index: Size, now: Millis, is_starting_up: Bool = false) {
   claim not @neighbors[index].is_up and @neighbors[index].told is none
-  claim is_charged_rightly(@settings, (old @neighbors)[index], @neighbors[index], now)
+  claim is_charged_rightly(
+    @settings,
+    (old @neighbors)[index],
+    @neighbors[index],
+    now,
+    is_starting_up,
+  )
   claim changes_only(index, old self, self)
 
   @watch(index)
   edit neighbor = @neighbors[index]
-  neighbor.hear(:nothing, @settings, now)
+  neighbor.hear(:nothing, @settings, now, is_starting_up)
   neighbor.told = none
   neighbor.is_up = false
 }

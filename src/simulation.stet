@@ -55,6 +55,7 @@ pub type Simulation {
   wires: SideTable<SessionId, Wire> = SideTable.new(),
   agenda: Heap<Event> = Heap(),
   scheduled_count: Int = 0,
+  is_starting_up: Bool = true,  // until a session goes down or comes up, later than 0s
   steps_left: Size,
   in_flight: Size = 0,
   mute_count: Size = 0,
@@ -277,6 +278,7 @@ fn Simulation.perform(edit self, step: Step) {
   }
 
   @steps_left -= 1
+  if step.time > 0 and @flips_session(step) { @is_starting_up = false }
   @record(:step(step))
   [first, second] = @wires[step.session].ends
   match step.change {
@@ -292,6 +294,16 @@ fn Simulation.perform(edit self, step: Step) {
   }
 }
 
+// Whether this step would drop a session that's up, or restore one that's down.
+fn Simulation.flips_session(self, step: Step) -> Bool {
+  is_up = @neighbor(@wires[step.session].ends[0]).is_up
+  match step.change {
+    :drop => is_up
+    :restore => not is_up
+    :delay(_) => false
+  }
+}
+
 fn Simulation.drop_session(edit self, end: End) {
   proved require is_due_to_decide(self)
   claim is_due_to_decide(self)
@@ -301,7 +313,7 @@ fn Simulation.drop_session(edit self, end: End) {
   @in_flight -= @link(end).inbox.size
   @link(end).inbox.clear()
   flaps = @neighbor(end).flaps
-  @nodes[end.network].router.drop_session(end.neighbor, @now)
+  @nodes[end.network].router.drop_session(end.neighbor, @now, @is_starting_up)
   @record_penalty(end, flaps)
   @note_news(end)
 }
@@ -335,7 +347,7 @@ fn Simulation.deliver(edit self, end: End) {
   message = @link(end).inbox.first() else return
   if message.arrives > @now { return }
   flaps = @neighbor(end).flaps
-  @nodes[end.network].router.receive(end.neighbor, message.route, @now)
+  @nodes[end.network].router.receive(end.neighbor, message.route, @now, @is_starting_up)
   @record_news(end, :heard(@neighbor(end).number, @neighbor(end).heard))
   @record_penalty(end, flaps)
   @link(end).inbox.pop_front()
