@@ -162,6 +162,41 @@ test "log follows a route through a flap, a mute and its return" with scenarios 
   })
 }
 
+const repeated_steps: Str = """
+  network 10
+  network 20
+  network 30
+  block 192.0.2.0/24 at 10
+  customer 10 of 20
+  customer 30 of 20
+  at 0ms delay 10 20 100ms
+  at 0ms delay 30 20 200ms
+  at 1000ms restore 10 20
+  at 2000ms drop 10 20
+  at 3000ms drop 10 20
+  at 4000ms restore 10 20
+  """
+
+test "log says when a session is already down or up" with scenarios {
+  with_tool(() => {
+    expect run_command("log - -n 30", input: repeated_steps).stdout.ends_with("""
+         0s  *   messages between 30 and 20 now take 200ms
+      300ms  30  is offered 20 > 10
+      300ms  30  now uses 30 > 20 > 10
+         1s  *   the session between 10 and 20 is already up
+         2s  *   the session between 10 and 20 drops
+       2.2s  30  hears 20 withdraw its route
+       2.2s  30  puts 20's penalty at 1000
+       2.2s  30  now has no route
+         3s  *   the session between 10 and 20 is already down
+         4s  *   the session between 10 and 20 is restored
+       4.3s  30  is offered 20 > 10
+       4.3s  30  now uses 30 > 20 > 10
+
+      """)
+  })
+}
+
 // 20 hears of 10's block from six customers, worst first, and passes each path on to 30 and 40.
 fn uneven_spread(steps: Str = "") -> Text {
   var text = ""
