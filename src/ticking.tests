@@ -38,10 +38,12 @@ fn Diary.note(edit self, from: u32, to: u32, news: Str) {
 }
 
 // A step has a stage to itself, and then one for what it causes.
-fn Diary.note_step(edit self, cue: Cue) {
+fn Diary.note_step(edit self, cue: Cue, was_up: Bool) {
   ends = "{cue.tie.a} and {cue.tie.b}"
   words = match cue.act {
-    :drop => "the session between {ends} drops"
+    :drop if was_up => "the session between {ends} drops"
+    :drop => "the session between {ends} is already down"
+    :restore if was_up => "the session between {ends} is already up"
     :restore => "the session between {ends} is restored"
     :delay(delay) => "messages between {ends} now take {time_words(delay)}"
   }
@@ -148,7 +150,7 @@ fn Model.end_mutes(edit self) {
 
 fn Model.follow_script(edit self) {
   for cue in @script.cues.filter(cue => cue.time == @now) {
-    @diary.note_step(cue)
+    @diary.note_step(cue, @channel(cue.tie.a, cue.tie.b).is_up)
     for (from, to) in [(cue.tie.a, cue.tie.b), (cue.tie.b, cue.tie.a)] {
       edit channel = @channels.get((from, to)) else panic("the script uses the world's ties")
       match cue.act {
