@@ -17,6 +17,7 @@ The spec is a short brief, so these were decided here. The owner may want them o
 6. The reason given for a route's win or loss is the true one.
 7. No route has a penalty or is muted while a run is starting up, which lasts until the first step, later than 0s, that takes any session down or up. So if there's no such step, every report is the same as with `muting off`.
 8. Once starting up has ended, it never begins again, and every flap costs its full penalty at every router, up to the ceiling.
+9. `log` says that a session drops or is restored only when it really goes down or comes up.
 
 ## Other rules that a user would notice
 - A router hears everything that reaches it at one moment before it decides. Within a moment, mutes end first, then the script's steps run in the order of their lines, and then messages arrive. Messages with a delay of 0 arrive in a further round of the same moment, and routers decide again after each round.
@@ -24,7 +25,7 @@ The spec is a short brief, so these were decided here. The owner may want them o
 - A rejected path replaces the neighbor's earlier route, and so counts as losing it. So does a dropped session. A route's first appearance and its return cost nothing.
 - A penalty belongs to a router, a neighbor and a block. It outlasts the session, and is rounded down to a millionth of a point.
 - A stable route can be muted because a better one flaps, since its advertiser keeps switching between the two.
-- Dropping a session that's down, or restoring one that's up, does nothing, though `log` still lists the step.
+- Dropping a session that's down, or restoring one that's up, does nothing. `log` says that the session `is already down` or `is already up`.
 - `explain` lists a network's neighbors in the order won, lost, muted, loop, none and down, and within each kind as their routes would rank. Penalties are printed in whole points, rounded down, and `explain` leaves out one that's below a point.
 - `log` prints a penalty whenever it rises. A flap that finds it exactly at the ceiling adds nothing, and has no such line.
 - Blocks don't affect each other, even if they overlap. Each is simulated and reported alone, with its own stopping time.

@@ -15,7 +15,10 @@ pub type News =
   | unmuted(Number)
   | chose(Route?)
 
-pub type Happening = step(Step) | news(NetworkId, News)
+pub type Happening =
+  | step(Step, has_flipped: Bool)  // whether it took its session down or up
+  | news(NetworkId, News)
+
 pub data Entry { time: Millis, happening: Happening }
 
 // A row for each step of the script, and for each piece of news at one of these networks.
@@ -25,7 +28,7 @@ pub fn text(scenario: Scenario, entries: [Entry], networks: [NetworkId]) -> Text
   for entry in entries {
     time = clock.text(entry.time)
     match entry.happening {
-      :step(step) => rows.push([time, "*", step_text(scenario, step)])
+      :step(step, has_flipped) => rows.push([time, "*", step_text(scenario, step, has_flipped)])
       :news(network, news) => if wanted.has(network) {
         rows.push([time, network.name, news_text(scenario, news)])
       }
@@ -35,11 +38,13 @@ pub fn text(scenario: Scenario, entries: [Entry], networks: [NetworkId]) -> Text
   unicode.format_table(rows, [:right])
 }
 
-fn step_text(scenario: Scenario, step: Step) -> Text {
+fn step_text(scenario: Scenario, step: Step, has_flipped: Bool) -> Text {
   ends = "{step.session.first.name} and {step.session.second.name}"
   match step.change {
-    :drop => "the session between {ends} drops"
-    :restore => "the session between {ends} is restored"
+    :drop if has_flipped => "the session between {ends} drops"
+    :drop => "the session between {ends} is already down"
+    :restore if has_flipped => "the session between {ends} is restored"
+    :restore => "the session between {ends} is already up"
     :delay(delay) => "messages between {ends} now take {clock.text(delay)}"
   }
 }

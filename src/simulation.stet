@@ -278,8 +278,9 @@ fn Simulation.perform(edit self, step: Step) {
   }
 
   @steps_left -= 1
-  if step.time > 0 and @flips_session(step) { @is_starting_up = false }
-  @record(:step(step))
+  flips = @flips_session(step)
+  if flips and step.time > 0 { @is_starting_up = false }
+  @record(:step(step, flips))
   [first, second] = @wires[step.session].ends
   match step.change {
     :drop => {
