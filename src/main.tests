@@ -177,9 +177,12 @@ const repeated_steps: Str = """
   at 4000ms restore 10 20
   """
 
-test "log says when a session is already down or up" with scenarios {
+test "log -n says when a session is already down or up, and leaves out others' delays"
+    with scenarios {
   with_tool(() => {
-    expect run_command("log - -n 30", input: repeated_steps).stdout.ends_with("""
+    expect run_command("log - -n 30", input: repeated_steps) == printed("""
+      192.0.2.0/24 at 4.3s
+
          0s  *   messages between 30 and 20 now take 200ms
       300ms  30  is offered 20 > 10
       300ms  30  now uses 30 > 20 > 10
@@ -192,7 +195,6 @@ test "log says when a session is already down or up" with scenarios {
          4s  *   the session between 10 and 20 is restored
        4.3s  30  is offered 20 > 10
        4.3s  30  now uses 30 > 20 > 10
-
       """)
   })
 }
@@ -260,7 +262,9 @@ test "restoring a session that began down ends starting up" with scenarios {
 test "from the moment of a drop anywhere, the rest of the first spread costs" with scenarios {
   with_tool(() => {
     outcome = run_command("log - -n 30", input: uneven_spread("at 60ms drop 40 20"))
-    expect outcome.stdout.ends_with("""
+    expect outcome == printed("""
+      192.0.2.0/24 at 120ms
+
       30ms  30  is offered 20 > 6 > 10
       30ms  30  now uses 30 > 20 > 6 > 10
       40ms  30  is offered 20 > 5 > 10
@@ -277,7 +281,6 @@ test "from the moment of a drop anywhere, the rest of the first spread costs" wi
       80ms  30  is offered 20 > 1 > 10
       80ms  30  puts 20's penalty at 1499
       80ms  30  now uses 30 > 20 > 1 > 10
-
       """)
   })
 }
