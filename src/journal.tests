@@ -14,7 +14,11 @@ fn logged(
   block = addr.parse_net(prefix) else panic("it's a block")
   outcome = simulation.run(listed, block, stop, is_recording: true)
   ids = networks.map(number => listed.find("{number}") else panic("it's listed"))
-  worlds.squeezed_lines(text(listed, outcome.entries, ids))
+  lines = worlds.squeezed_lines(text(listed, outcome.entries, ids))
+
+  // A run holds no event that its log leaves out.
+  expect outcome.entries.size == lines.size
+  lines
 }
 
 test "the log has just the ticking model's lines, in an order that the model allows" (seed: u64) {
@@ -34,14 +38,23 @@ test "the log has just the ticking model's lines, in an order that the model all
   expect expected == []
 }
 
-test "a network's log is the script's steps and its own lines" (seed: u64) {
+fn concerns(line: Str, network: Str) -> Bool {
+  match line.words().list() {
+    [_, "*", "messages", "between", first, "and", second, ..] =>
+      first == network or second == network
+    [_, who, ..] => who == "*" or who == network
+    else => panic("a line has a time and a subject")
+  }
+}
+
+test "a network's log is every drop and restore, and its own delays and lines" (seed: u64) {
   var rng = random.new(seed)
   world = worlds.random_world(edit rng)
   source = world.text() + world.random_script(edit rng).text()
   prefix = world.random_block(edit rng).prefix
   network = world.numbers[rng.below(world.numbers.size)]
-  expected = logged(source, world.numbers, :when_quiet, prefix)
-    .filter(line => line.words().get(1) is some(who) and (who == "*" or who == "{network}"))
+  expected =
+    logged(source, world.numbers, :when_quiet, prefix).filter(line => concerns(line, "{network}"))
   expect logged(source, [network], :when_quiet, prefix) == expected
 }
 
