@@ -21,17 +21,14 @@ pub type Happening =
 
 pub data Entry { time: Millis, happening: Happening }
 
-// A row for each step of the script, and for each piece of news at one of these networks.
-pub fn text(scenario: Scenario, entries: [Entry], networks: [NetworkId]) -> Text {
-  wanted = Set.of(networks)
+// A row for each entry.
+pub fn text(scenario: Scenario, entries: [Entry]) -> Text {
   var rows = List<List<Text>>()
   for entry in entries {
     time = clock.text(entry.time)
     match entry.happening {
       :step(step, has_flipped) => rows.push([time, "*", step_text(scenario, step, has_flipped)])
-      :news(network, news) => if wanted.has(network) {
-        rows.push([time, network.name, news_text(scenario, news)])
-      }
+      :news(network, news) => rows.push([time, network.name, news_text(scenario, news)])
     }
   }
 

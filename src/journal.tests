@@ -12,9 +12,9 @@ fn logged(
 ) -> List<Text> {
   listed = scenario.parse(source)
   block = addr.parse_net(prefix) else panic("it's a block")
-  outcome = simulation.run(listed, block, stop, is_recording: true)
   ids = networks.map(number => listed.find("{number}") else panic("it's listed"))
-  lines = worlds.squeezed_lines(text(listed, outcome.entries, ids))
+  outcome = simulation.run(listed, block, stop, ids)
+  lines = worlds.squeezed_lines(text(listed, outcome.entries))
 
   // A run holds no event that its log leaves out.
   expect outcome.entries.size == lines.size

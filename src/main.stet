@@ -62,15 +62,16 @@ fn run(command: Command) {
   stop = selected_stop(options)
   listed = read_scenario(file)
   networks = selected_networks(listed, options)
+  logged: [NetworkId] = if command is :log(..) { networks } else { [] }
   for index, block in selected_blocks(listed, options) {
-    outcome = simulation.run(listed, block, stop, is_recording: command is :log(..)) catch _ {
+    outcome = simulation.run(listed, block, stop, logged) catch _ {
       fail Failure.bad_input("{block} needs more time than the clock's 35,000 years")
     }
 
     if index > 0 { print("\n") }
     print("{block} at {clock.text(outcome.now)}\n")
     match command {
-      :log(..) => print("\n{journal.text(listed, outcome.entries, networks)}")
+      :log(..) => print("\n{journal.text(listed, outcome.entries)}")
       :show(..) => print("\n{report.route_table(listed, outcome, networks)}")
       :explain(..) => for network in networks {
         print("\n{explain.network_text(listed, outcome, network)}")

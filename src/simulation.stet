@@ -60,7 +60,7 @@ pub type Simulation {
   in_flight: Size = 0,
   mute_count: Size = 0,
   undecided: Set<NetworkId>,  // the routers that have had news at this moment
-  is_recording: Bool,
+  logged: Set<NetworkId>,     // the networks that `entries` is about, if any
   pub readonly entries: List<Entry> = [],
 }
   // Once the sessions are connected, nothing that happens in a run changes who is what to whom.
@@ -83,7 +83,7 @@ pub fn run(
   scenario: Scenario,
   block: addr.Net,
   stop: Stop,
-  is_recording: Bool = false,
+  logged: [NetworkId] = [],
 ) -> Simulation {
   // **The listed roles.** Routers have just the neighbors that the scenario lists, in those roles.
   claim if succeeds { has_listed_routers(result, scenario, block) }
@@ -105,7 +105,7 @@ pub fn run(
     every end: End { holds_no_failed_route(result, end) }
   }
 
-  var simulation = Simulation.new(scenario, block, is_recording)
+  var simulation = Simulation.new(scenario, block, logged)
   simulation.play_moment()
   while simulation.next_moment(stop) is some(moment) {
     simulation.now = moment
@@ -130,7 +130,7 @@ pub fn Simulation.far_end(self, end: End) -> End { @link(end).far_end }
 // When the next message will reach this end, if one is on its way.
 pub fn Simulation.next_arrival(self, end: End) -> Millis? { @link(end).inbox.first()?.arrives }
 
-fn Simulation.new(scenario: Scenario, block: addr.Net, is_recording: Bool) -> Simulation {
+fn Simulation.new(scenario: Scenario, block: addr.Net, logged: [NetworkId]) -> Simulation {
   claim has_listed_routers(result, scenario, block)
   claim every id, session in scenario.sessions { is_connected(result, id, session) }
   claim has_no_stray_link(result)
@@ -150,7 +150,7 @@ fn Simulation.new(scenario: Scenario, block: addr.Net, is_recording: Bool) -> Si
     nodes,
     steps_left: scenario.script.size,
     undecided: owners,
-    is_recording,
+    logged: Set.of(logged),
   }
 
   for step in scenario.script { simulation.schedule(step.time, :perform(step)) }
@@ -219,7 +219,7 @@ fn Simulation.play_moment(edit self) {
       }
     }
 
-    if @is_recording { @record_choice(network) }
+    if @logged.has(network) { @record_choice(network) }
     @announce(network)
   }
 }
@@ -280,7 +280,7 @@ fn Simulation.perform(edit self, step: Step) {
   @steps_left -= 1
   flips = @flips_session(step)
   if flips and step.time > 0 { @is_starting_up = false }
-  @record(:step(step, flips))
+  if @is_logged(step) { @record(:step(step, flips)) }
   [first, second] = @wires[step.session].ends
   match step.change {
     :drop => {
@@ -393,12 +393,20 @@ fn Simulation.review_mute(edit self, end: End) {
   @note_news(end)
 }
 
+// A drop or a restore is in every network's log, but a delay only in those of its session's ends.
+fn Simulation.is_logged(self, step: Step) -> Bool {
+  match step.change {
+    :drop | :restore => not @logged.is_empty()
+    :delay(_) => @wires[step.session].ends.any(end => @logged.has(end.network))
+  }
+}
+
 fn Simulation.record(edit self, take happening: Happening) {
-  if @is_recording { @entries.push(Entry { time: @now, happening }) }
+  @entries.push(Entry { time: @now, happening })
 }
 
 fn Simulation.record_news(edit self, end: End, take news: News) {
-  @record(:news(end.network, news))
+  if @logged.has(end.network) { @record(:news(end.network, news)) }
 }
 
 fn Simulation.record_penalty(edit self, end: End, before: History) {

@@ -4,7 +4,8 @@ import ./worlds
 
 fn simulate_text(text: Str, stop: Stop = :when_quiet, prefix: Str = worlds.block) -> Simulation {
   block = addr.parse_net(prefix) else panic("it's a block")
-  run(scenario.parse(text), block, stop, is_recording: true)
+  listed = scenario.parse(text)
+  run(listed, block, stop, logged: List.filled_by(listed.networks.size, i => NetworkId(i)))
 }
 
 // The path of each network that has one.
