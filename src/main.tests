@@ -368,6 +368,23 @@ test "wrong input is refused with 2" with scenarios {
   })
 }
 
+test "an option that's given twice is refused, in either spelling" with scenarios {
+  options = each(
+    "-n 20 -n 30",
+    "-n 20 --network 30",
+    "--network=20 -n20",
+    "-b 192.0.2.0/24 --block 192.0.2.0/24",
+    "--at 1s -n 20 --at 2s",
+    "--settled --settled",
+  )
+  command = each("show", "explain", "log")
+  with_tool(() => {
+    outcome = run_command("{command} - {options}", input: repeated_steps)
+    expect outcome.exit_code == 2 and outcome.stdout == ""
+    expect outcome.stderr.contains("was given twice")
+  })
+}
+
 test "a run that would pass the end of the clock is refused" with scenarios {
   input = concat([flapping_example, "at 0s delay farm elm 30000y\n"])
   with_tool(() => {
