@@ -33,6 +33,19 @@ Options is cli.Cli {
 
 type Failure = bad_input(Text) | lost_output(Text)
 
+fn read_command() -> Command {
+  command = cli.read<Command>("routes", reject_repeats: true)
+
+  // That lets a flag be repeated. A List<Bool> would count its uses, but --help would invite them.
+  args = Env.args()
+  end_of_options = args.find_where(arg => arg == "--") else args.size
+  if args[..end_of_options].count(arg => arg == "--settled") > 1 {
+    fail cli.invalid("routes", "--settled was given twice")
+  }
+
+  command
+}
+
 fn read_scenario(file: cli.FileOrDash) -> Scenario {
   bytes = io.reader_or_stdin(file.path()).read_all() catch e { fail Failure.bad_input("{e}") }
   text = bytes.utf8() else fail Failure.bad_input("the scenario isn't UTF-8")
@@ -85,7 +98,7 @@ fn print(text: Str) {
 }
 
 fn main() -> u8 {
-  command = cli.read<Command>("routes") catch e { return cli.report(e) }
+  command = read_command() catch e { return cli.report(e) }
   run(command) catch failure {
     return match failure {
       :bad_input(message) => io.report(2, "routes: {system.unquoted_line(message)}")

@@ -385,6 +385,13 @@ test "an option that's given twice is refused, in either spelling" with scenario
   })
 }
 
+test "a file that's named like an option isn't a repeat of it" with scenarios {
+  with_tool(() => {
+    scenarios.write_file("--settled", repeated_steps)
+    expect run_command("show --settled -- --settled").exit_code == 0
+  })
+}
+
 test "a run that would pass the end of the clock is refused" with scenarios {
   input = concat([flapping_example, "at 0s delay farm elm 30000y\n"])
   with_tool(() => {
