@@ -132,7 +132,7 @@ pub fn Router.add_neighbor(edit self, number: Number, role: Role) -> Size {
 
 // **Flaps cost, and nothing else does.** Losing a route costs a withdrawal, whatever the cause, and
 // a new path in its place costs a change. Nothing is a flap while the run is starting up.
-spec fn is_charged_rightly(
+pub spec fn is_charged_rightly(
   settings: Settings,
   before: Neighbor,
   after: Neighbor,

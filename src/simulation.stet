@@ -1,6 +1,6 @@
 // A simulated network: it carries the routers' messages about one block, and keeps the time.
 // Blocks don't affect each other, so each has a simulation of its own.
-part delivery, wiring
+part charging, delivery, wiring
 
 import addr
 import ./clock { Millis }
@@ -79,6 +79,15 @@ pub type Simulation {
     every end: End { is_up_at(self, end) == is_up_at(old self, end) }
   }
 
+  // **Starting up isn't flapping.** Until it ends, no route has a penalty or is muted.
+  claim if @is_starting_up { has_no_penalty_or_mute(self) }
+
+  // Only a step ends it, and it never begins again.
+  claim every method except [link, play_moment, perform] { @is_starting_up == old @is_starting_up }
+  claim every method except [link] {
+    if @is_starting_up { old @is_starting_up }
+  }
+
 pub fn run(
   scenario: Scenario,
   block: addr.Net,
@@ -137,6 +146,8 @@ fn Simulation.new(scenario: Scenario, block: addr.Net, logged: [NetworkId]) -> S
   claim result.wires.items.size == scenario.sessions.size
   claim has_distinct_neighbors(result)
   claim is_paired(result)
+  claim has_matching_ends(result)
+  claim result.is_starting_up
   claim is_in_step(result)
   claim is_decided(result)
 
@@ -198,7 +209,9 @@ fn Simulation.next_moment(self, stop: Stop) -> Millis? {
 // of messages could double at every level of providers.
 fn Simulation.play_moment(edit self) {
   proved require is_paired(self) and is_in_step(self) and is_decided(self)
+  proved require has_matching_ends(self)
   claim if succeeds { is_in_step(self) and is_decided(self) }
+  claim has_matching_ends(self)
 
   while @take_due_action() is some(action) {
     invariant is_consistent(self)
@@ -267,14 +280,24 @@ fn Simulation.neighbor(self, end: End) -> read Neighbor {
 }
 
 fn Simulation.perform(edit self, step: Step) {
-  proved require is_consistent(self)
+  proved require is_consistent(self) and has_matching_ends(self)
   claim is_consistent(self)
+  claim has_matching_ends(self)
 
   // A drop or a restore takes effect at both ends of its session, and at no other.
   claim every end: End {
     is_changed = @wires[step.session].ends.has(end) and step.change is not :delay(_)
     is_up_at(self, end)
       == if is_changed { step.change is :restore } else { is_up_at(old self, end) }
+  }
+
+  // Starting up ends exactly when a session goes down or comes up, later than 0s.
+  claim @is_starting_up
+    == (old @is_starting_up and not (step.time > 0 and has_flipped(step.session, old self, self)))
+
+  // Even the step that ends it is charged.
+  claim if not @is_starting_up {
+    every end in @wires[step.session].ends { is_charged_in_full(end, old self, self) }
   }
 
   @steps_left -= 1
@@ -344,6 +367,7 @@ fn Simulation.send(edit self, from: NetworkId, update: Update) {
 fn Simulation.deliver(edit self, end: End) {
   proved require is_consistent(self)
   claim is_consistent(self)
+  claim if not @is_starting_up { is_charged_in_full(end, old self, self) }
 
   message = @link(end).inbox.first() else return
   if message.arrives > @now { return }
