@@ -300,6 +300,13 @@ fn Simulation.perform(edit self, step: Step) {
     every end in @wires[step.session].ends { is_charged_in_full(end, old self, self) }
   }
 
+  // **A true log.** A step is recorded as taking its session down or up exactly if it did.
+  claim every index, entry in @entries {
+    if index >= (old @entries).size and entry.happening is :step(recorded, flipped) {
+      recorded == step and flipped == has_flipped(step.session, old self, self)
+    }
+  }
+
   @steps_left -= 1
   flips = @flips_session(step)
   if flips and step.time > 0 { @is_starting_up = false }
