@@ -27,6 +27,13 @@ awk 'BEGIN {
 [ "$(grep -c '^  won' out)" = 19999 ]
 "$PROGRAM" log wide -n 10000 > out
 grep -q "mutes 20000's route" out
+[ "$(grep -c 'messages between' out)" = 2 ]
+
+# Without the flaps, uneven delays alone cost no network its route or a penalty.
+grep -Ev 'drop|restore' wide > calm
+"$PROGRAM" explain calm > out
+[ "$(grep -c '^  won' out)" = 19999 ]
+echo "muting off" | cat calm - | "$PROGRAM" explain - | cmp out -
 
 # 60 levels of two providers each give 2^60 paths, which must not all be tried after a failure.
 awk 'BEGIN {
