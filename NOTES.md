@@ -1,12 +1,17 @@
 # Notes
 
 ## Open questions about the spec
-The spec is a short brief, so these were decided here. The owner may want them otherwise.
+None is open. The owner has decided these:
 
 - **How are routes ranked?** A network's own block comes first. Then a customer's route beats a peer's, which beats a provider's. Then the shorter path wins, and then the neighbor with the lower number.
 - **What is a flap, and what does it cost?** Losing a neighbor's route costs 1000, and a change of its path costs 500. A route is muted above 2000 and reused below 750. The penalty halves every 15 minutes, and stops at 12000. These are the figures that routers commonly ship with, and a scenario can set each one.
+- **Does the first spread of routes count as flapping?** Not while the run is starting up (rules 7 and 8). Any of it that's still under way after that does.
 - **Which moment is explained?** The first one after the script at which no message is on its way, so that the mutes which the script caused still show. Options choose another.
 - **May customers form a ring, where each pays the next?** Yes. Routes still settle under this ranking, so it isn't refused.
+- **What may a network be named?** Any printable word that isn't just digits, even `*` or `-`, which the reports also use as marks.
+- **What happens at the clock's end?** A run that sends a message which would arrive after it is an error, even if `--at` stops the run sooner. So is `--settled` with a mute that lasts longer.
+- **Does `log` have a row for a flap that adds nothing?** No. It prints a penalty only when it rises, so not for a flap that finds it exactly at the ceiling.
+- **May the two slow cases that README.md names stay?** Yes.
 
 ## Rules that must always hold
 1. Nobody carries traffic for free: a route learned from a peer or provider is offered only to customers.
@@ -27,6 +32,5 @@ The spec is a short brief, so these were decided here. The owner may want them o
 - A stable route can be muted because a better one flaps, since its advertiser keeps switching between the two.
 - Dropping a session that's down, or restoring one that's up, does nothing. `log` says that the session `is already down` or `is already up`.
 - `explain` lists a network's neighbors in the order won, lost, muted, loop, none and down, and within each kind as their routes would rank. Penalties are printed in whole points, rounded down, and `explain` leaves out one that's below a point.
-- `log` prints a penalty whenever it rises. A flap that finds it exactly at the ceiling adds nothing, and has no such line.
 - Blocks don't affect each other, even if they overlap. Each is simulated and reported alone, with its own stopping time.
-- The clock counts whole milliseconds, and ends after about 35,000 years. A run that sends a message which would arrive after that is an error, even if `--at` stops it sooner. So is `--settled` with a mute that lasts longer.
+- The clock counts whole milliseconds, and ends after about 35,000 years.
