@@ -154,6 +154,10 @@ fn Simulation.new(scenario: Scenario, block: addr.Net, logged: [NetworkId]) -> S
   owners = scenario.owners.get(block) else panic("the block is one of the scenario's")
   var nodes = SideTable<NetworkId, Node>.new()
   for id: NetworkId, network in scenario.networks {
+    invariant every node in nodes.items {
+      node.links.is_empty() and node.router.neighbors.is_empty()
+    }
+
     nodes.push(Node { router: Router.new(network.number, owners.has(id), scenario.settings()) })
   }
 
