@@ -23,6 +23,9 @@ None is open. The owner has decided these:
 7. No route has a penalty or is muted while a run is starting up, which lasts until the first step, later than 0s, that takes any session down or up. So if there's no such step, every report is the same as with `muting off`.
 8. Once starting up has ended, it never begins again, and every flap costs its full penalty at every router, up to the ceiling.
 9. `log` says that a session drops or is restored only when it really goes down or comes up.
+10. Once a network's traffic has arrived, its rows in `outages` cover exactly the times when it doesn't arrive, and never overlap. Traffic follows each network's own current route, and is judged at the end of each moment.
+11. The cause that `outages` gives is the true one throughout its row: the first that holds of `cut off`, `policy`, `muted` and `converging`. So nothing is put down to `muted` with `muting off`, or to `converging` while no message is on its way.
+12. `outages -n` gives a network the same rows as it has without `-n`, and keeps no other network's.
 
 ## Other rules that a user would notice
 - A router hears everything that reaches it at one moment before it decides. Within a moment, mutes end first, then the script's steps run in the order of their lines, and then messages arrive. Messages with a delay of 0 arrive in a further round of the same moment, and routers decide again after each round.
@@ -32,5 +35,8 @@ None is open. The owner has decided these:
 - A stable route can be muted because a better one flaps, since its advertiser keeps switching between the two.
 - Dropping a session that's down, or restoring one that's up, does nothing. `log` says that the session `is already down` or `is already up`.
 - `explain` lists a network's neighbors in the order won, lost, muted, loop, none and down, and within each kind as their routes would rank. Penalties are printed in whole points, rounded down, and `explain` leaves out one that's below a point.
+- `outages` sees nothing that's undone within a moment. Traffic that's lost and back in the same moment has no row, and traffic that arrives only between two of its rounds hasn't arrived.
+- While routes are changing, traffic may arrive along a chain that the policy wouldn't allow. Its sender isn't out.
+- A network that the first spread hasn't reached when `--at` stops the run has a `never arrived` row.
 - Blocks don't affect each other, even if they overlap. Each is simulated and reported alone, with its own stopping time.
 - The clock counts whole milliseconds, and ends after about 35,000 years.
