@@ -1,0 +1,61 @@
+const farm = NetworkId(0)
+const elm = NetworkId(1)
+const ash = NetworkId(2)
+
+fn relationship(first: Str, role: Role, second: Str) -> Text {
+  match role {
+    :customer => "customer {first} of {second}"
+    :peer => "peer {first} with {second}"
+    :provider => "customer {second} of {first}"
+  }
+}
+
+// farm has the block, and elm lies between it and ash. The roles are what each of those is to elm.
+fn line_of_three(farm_role: Role, ash_role: Role) -> Tracker {
+  listed = scenario.parse("""
+    network 1 farm
+    network 2 elm
+    network 3 ash
+    {relationship("farm", farm_role, "elm")}
+    {relationship("ash", ash_role, "elm")}
+    """)
+  Tracker(listed, owners: Set.of([farm]), tracked: [ash])
+}
+
+test "a chain is allowed exactly if the policy lets a route along it" {
+  (from, to) = (each(Role.all), each(Role.all))
+  var tracker = line_of_three(from, to)
+  tracker.end_moment(0)
+  expect tracker.cause(ash) == if policy.may_offer(from, to) { :converging } else { :policy }
+}
+
+test "the cause is the first that's true" {
+  ash_role = each(Role.customer, Role.peer)
+  var tracker = line_of_three(:peer, ash_role)
+  hop = Hop { sender: farm, hearer: elm, role: :peer }
+  tracker.set_hop(hop, is_up: false, is_muted: true)
+  tracker.end_moment(0)
+  expect tracker.cause(ash) == :cut_off and tracker.cause(farm) is none
+
+  tracker.set_hop(hop, is_up: true, is_muted: true)
+  tracker.end_moment(1)
+  expect tracker.cause(ash) == if ash_role is :peer { :policy } else { :muted }
+}
+
+test "a mute in the other direction is no cause" {
+  var tracker = line_of_three(:customer, :customer)
+  tracker.set_hop(Hop { sender: ash, hearer: elm, role: :customer }, is_up: true, is_muted: true)
+  tracker.end_moment(0)
+  expect tracker.cause(ash) == :converging
+}
+
+test "traffic that loops or meets no route is out, and only a tracked network's is recorded" {
+  var tracker = line_of_three(:customer, :customer)
+  tracker.set_next_hop(elm, farm)
+  tracker.set_next_hop(ash, elm)
+  tracker.end_moment(0)
+  tracker.set_next_hop(elm, each(none, ash))
+  tracker.end_moment(5)
+  expect tracker.timelines.keys() == [ash]
+  expect tracker.timelines.get(ash)?.outages == [timeline.Outage { cause: :converging, from: 5 }]
+}
