@@ -10,6 +10,7 @@ import ./policy
 import ./route { Number, Route }
 import ./router { Neighbor, Router, Update }
 import ./scenario { NetworkId, Scenario, Session, SessionId, Step }
+import ./traffic { Hop, Tracker }
 
 const default_delay: Millis = 10
 
@@ -62,6 +63,7 @@ pub type Simulation {
   undecided: Set<NetworkId>,  // the routers that have had news at this moment
   logged: Set<NetworkId>,     // the networks that `entries` is about, if any
   pub readonly entries: List<Entry> = [],
+  pub readonly tracker: Tracker?,  // only if some network's traffic is tracked
 }
   // Once the sessions are connected, nothing that happens in a run changes who is what to whom.
   claim every method except [connect, introduce, link] { has_same_wiring(old self, self) }
@@ -93,6 +95,7 @@ pub fn run(
   block: addr.Net,
   stop: Stop,
   logged: [NetworkId] = [],
+  tracked: [NetworkId] = [],
 ) -> Simulation {
   // **The listed roles.** Routers have just the neighbors that the scenario lists, in those roles.
   claim if succeeds { has_listed_routers(result, scenario, block) }
@@ -114,7 +117,7 @@ pub fn run(
     every end: End { holds_no_failed_route(result, end) }
   }
 
-  var simulation = Simulation.new(scenario, block, logged)
+  var simulation = Simulation.new(scenario, block, logged, tracked)
   simulation.play_moment()
   while simulation.next_moment(stop) is some(moment) {
     simulation.now = moment
@@ -139,7 +142,12 @@ pub fn Simulation.far_end(self, end: End) -> End { @link(end).far_end }
 // When the next message will reach this end, if one is on its way.
 pub fn Simulation.next_arrival(self, end: End) -> Millis? { @link(end).inbox.first()?.arrives }
 
-fn Simulation.new(scenario: Scenario, block: addr.Net, logged: [NetworkId]) -> Simulation {
+fn Simulation.new(
+  scenario: Scenario,
+  block: addr.Net,
+  logged: [NetworkId],
+  tracked: [NetworkId],
+) -> Simulation {
   claim has_listed_routers(result, scenario, block)
   claim every id, session in scenario.sessions { is_connected(result, id, session) }
   claim has_no_stray_link(result)
@@ -166,6 +174,7 @@ fn Simulation.new(scenario: Scenario, block: addr.Net, logged: [NetworkId]) -> S
     steps_left: scenario.script.size,
     undecided: owners,
     logged: Set.of(logged),
+    tracker: if tracked.is_empty() { none } else { Tracker(scenario, owners, tracked) },
   }
 
   for step in scenario.script { simulation.schedule(step.time, :perform(step)) }
@@ -238,7 +247,12 @@ fn Simulation.play_moment(edit self) {
 
     if @logged.has(network) { @record_choice(network) }
     @announce(network)
+    @track_choice(network)
   }
+
+  // A message with no delay gives this moment another round.
+  is_last_round = @agenda.peek()?.time != @now
+  if is_last_round and edit @tracker is some(tracker) { tracker.end_moment(@now) }
 }
 
 fn Simulation.announce(edit self, network: NetworkId) {
@@ -394,6 +408,7 @@ fn Simulation.deliver(edit self, end: End) {
 // Has the router decide again at the end of this moment, and watches any mute that has just begun.
 fn Simulation.note_news(edit self, end: End) {
   _ = @undecided.add(end.network)
+  @track_hop(end)
   if @is_muted(end) and not @link(end).has_timer {
     @link(end).has_timer = true
     @mute_count += 1
@@ -457,4 +472,22 @@ fn Simulation.record_choice(edit self, network: NetworkId) {
   if route == node.recorded_route { return }
   node.recorded_route = route
   @record(:news(network, :chose(route)))
+}
+
+fn Simulation.track_hop(edit self, end: End) {
+  edit tracker = @tracker else return
+  node = @nodes[end.network]
+  neighbor = node.router.neighbors[end.neighbor]
+  sender = node.links[end.neighbor].far_end.network
+  hop = Hop { sender, hearer: end.network, role: neighbor.role }
+  tracker.set_hop(hop, neighbor.is_up, node.router.is_muted(neighbor, @now))
+}
+
+fn Simulation.track_choice(edit self, network: NetworkId) {
+  edit tracker = @tracker else return
+  node = @nodes[network]
+  tracker.set_next_hop(network, match node.router.choose(@now) {
+    :via(index) => node.links[index].far_end.network
+    :own_block | :no_route => none
+  })
 }

@@ -1,5 +1,6 @@
 import random
 import ./ticking
+import ./tracing
 import ./worlds
 
 fn simulate_text(text: Str, stop: Stop = :when_quiet, prefix: Str = worlds.block) -> Simulation {
@@ -143,6 +144,56 @@ test "the journal has each change of route and each mute, at the model's millise
 
     expect replayed == model.snapshot()
     model.tick()
+  }
+}
+
+fn track_text(text: Str, stop: Stop, prefix: Str) -> Simulation {
+  block = addr.parse_net(prefix) else panic("it's a block")
+  listed = scenario.parse(text)
+  run(listed, block, stop, tracked: List.filled_by(listed.networks.size, i => NetworkId(i)))
+}
+
+test "each millisecond that a network is out lies in one outage, which has the model's cause" (
+  seed: u64,
+) {
+  var rng = random.new(seed)
+  world = worlds.random_world(edit rng)
+  script = world.random_script(edit rng)
+  block = world.random_block(edit rng)
+  stop: Stop = :at(script.end + 200)
+  simulation = track_text(world.text() + script.text(), stop, block.prefix)
+  tracker = simulation.tracker else panic("it's tracked")
+  fates = tracing.fates(world, block, script, stop)
+  for network, timeline in tracker.timelines {
+    var has_arrived = false
+    for now, fate in fates[Int(network)] {
+      has_arrived = has_arrived or fate is none
+      covering = timeline.outages.filter(outage => outage.from <= now < (outage.to else now + 1))
+      expected: List<Text> = if has_arrived and fate is some(cause) { [cause] } else { [] }
+      expect covering.map(outage => "{outage.cause.words}") == expected
+    }
+
+    expect timeline.has_arrived == has_arrived
+  }
+}
+
+test "nothing is put down to muted with muting off, or to converging with no message on its way" (
+  seed: u64,
+) {
+  var rng = random.new(seed)
+  world = worlds.random_world(edit rng)
+  script = world.random_script(edit rng)
+  prefix = world.random_block(edit rng).prefix
+  stop = each(Stop.when_quiet, Stop.when_settled, Stop.at(rng.below(script.end + 300)))
+  simulation = track_text(world.text() + script.text(), stop, prefix)
+  tracker = simulation.tracker else panic("it's tracked")
+  for network, timeline in tracker.timelines {
+    if script.muting is none { expect timeline.time_out(:muted, simulation.now) is none }
+    if simulation.mute_count == 0 { expect tracker.cause(network) != :muted }
+    if simulation.in_flight == 0 {
+      expect tracker.cause(network) != :converging
+      expect not timeline.outages.any(outage => outage.to is none and outage.cause is :converging)
+    }
   }
 }
 

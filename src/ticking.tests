@@ -96,7 +96,7 @@ pub fn Model.snapshot(self) -> Snapshot {
   Snapshot { paths: @paths(), muted }
 }
 
-fn Model.has_reached(self, stop: Stop) -> Bool {
+pub fn Model.has_reached(self, stop: Stop) -> Bool {
   is_quiet = @now >= @script.end and @channels.all((_, channel) => channel.letters.is_empty())
   match stop {
     :at(moment) => @now == moment
