@@ -8,6 +8,7 @@ import system
 import ./clock
 import ./explain
 import ./journal
+import ./outages
 import ./report
 import ./scenario { NetworkId, Scenario }
 import ./simulation
@@ -17,6 +18,7 @@ type Command =
   | show(file: cli.FileOrDash, Options)     // list the route that each network uses
   | explain(file: cli.FileOrDash, Options)  // say why each route won, and why each rival lost
   | log(file: cli.FileOrDash, Options)      // list every message, penalty, mute and change of route
+  | outages(file: cli.FileOrDash, Options)  // say who lost traffic, for how long, and why
 
 data Options {
   network: Text?,    // report only on this network
@@ -71,13 +73,15 @@ fn selected_stop(options: Options) -> simulation.Stop {
 }
 
 fn run(command: Command) {
-  :show(file, options) | :explain(file, options) | :log(file, options) = command
+  :show(file, options) | :explain(file, options) | :log(file, options) | :outages(file, options) =
+    command
   stop = selected_stop(options)
   listed = read_scenario(file)
   networks = selected_networks(listed, options)
   logged: [NetworkId] = if command is :log(..) { networks } else { [] }
+  tracked: [NetworkId] = if command is :outages(..) { networks } else { [] }
   for index, block in selected_blocks(listed, options) {
-    outcome = simulation.run(listed, block, stop, logged) catch _ {
+    outcome = simulation.run(listed, block, stop, logged, tracked) catch _ {
       fail Failure.bad_input("{block} needs more time than the clock's 35,000 years")
     }
 
@@ -86,6 +90,7 @@ fn run(command: Command) {
     match command {
       :log(..) => print("\n{journal.text(listed, outcome.entries)}")
       :show(..) => print("\n{report.route_table(listed, outcome, networks)}")
+      :outages(..) => print("\n{outages.text(listed, outcome)}")
       :explain(..) => for network in networks {
         print("\n{explain.network_text(listed, outcome, network)}")
       }
