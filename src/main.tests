@@ -2,6 +2,7 @@
 import random
 import server/scenarios { CommandResult, run_command, start_command }
 import ./ticking
+import ./tracing
 import ./worlds
 
 const policy_example: [u8] = embed "../examples/policy.txt"
@@ -294,12 +295,23 @@ test "if no session goes down or up after 0s, every report is as with muting off
   stops: List<Text> = ["", "--settled", "--at {rng.below(200)}ms"]
   stop = stops[rng.below(stops.size)]
   with_tool(() => {
-    for command in ["show", "explain", "log"] {
+    for command in ["show", "explain", "log", "outages"] {
       outcome = run_command("{command} - {stop}", input: world.text() + script.text())
       expect outcome.exit_code == 0
       expect outcome == run_command("{command} - {stop}", input: world.text() + unmuted.text())
     }
   })
+}
+
+// A way for a run to stop, after the option that asks for it.
+fn random_stop(edit rng: random.Rng, script: worlds.Script) -> (Text, simulation.Stop) {
+  moment = rng.below(script.end + 100)
+  ways: List<(Text, simulation.Stop)> = [
+    ("", :when_quiet),
+    ("--settled", :when_settled),
+    ("--at {moment}ms", :at(moment)),
+  ]
+  ways[rng.below(ways.size)]
 }
 
 fn expected_row(model: ticking.Model, network: u32) -> Text {
@@ -313,13 +325,7 @@ test "show gives each block the ticking model's routes and stopping time" (seed:
   var rng = random.new(seed)
   world = worlds.random_world(edit rng)
   script = world.random_script(edit rng).with_short_mutes()
-  moment = rng.below(script.end + 100)
-  ways: List<(Text, simulation.Stop)> = [
-    ("", :when_quiet),
-    ("--settled", :when_settled),
-    ("--at {moment}ms", :at(moment)),
-  ]
-  (option, stop) = ways[rng.below(ways.size)]
+  (option, stop) = random_stop(edit rng, script)
   var expected = List<Text>()
   for block in world.blocks {
     model = ticking.run(world, block, script, stop)
@@ -529,11 +535,65 @@ test "a network is out as soon as a router on its way mutes the route" with scen
   })
 }
 
+test "traffic that's lost and back within a moment has no row" with scenarios {
+  // farm's route takes two rounds to reach ash again.
+  blink = """
+    {two_owners}
+    at 0s drop barn elm
+    at 0s delay farm elm 0s
+    at 0s delay elm ash 0s
+    at 1m drop farm elm
+    at 1m restore farm elm
+    """
+
+  with_tool(() => {
+    expect run_command("outages -", input: blink)
+      == printed("192.0.2.0/24 at 1m0s\n\nnetworks that lost traffic: 0 of 4")
+  })
+}
+
+test "traffic hasn't arrived just because its sender once had a route" with scenarios {
+  // ash hears of the route at 20ms, when elm has already lost it.
+  input = "{two_owners}\nat 0s drop barn elm\nat 15ms drop farm elm"
+  with_tool(() => {
+    expect run_command("outages - -n ash", input: input) == printed("""
+      192.0.2.0/24 at 25ms
+
+      networks that lost traffic: 0 of 1
+
+      ash  cut off  -  never arrived
+      """)
+    expect run_command("outages - -n ash --at 14ms", input: input).stdout
+      .ends_with("ash  converging  -  never arrived\n")
+  })
+}
+
+test "every line of outages is as the model says, with or without -n" (seed: u64) with scenarios {
+  var rng = random.new(seed)
+  world = worlds.random_world(edit rng)
+  script = world.random_script(edit rng).with_short_mutes()
+  block = world.random_block(edit rng)
+  (option, stop) = random_stop(edit rng, script)
+  chosen = world.numbers[rng.below(world.numbers.size)]
+  views: List<(Text, List<u32>)> = [("", world.numbers), ("-n {chosen}", [chosen])]
+  with_tool(() => {
+    for (narrowing, networks) in views {
+      outcome = run_command(
+        "outages - -b {block.prefix} {option} {narrowing}",
+        input: world.text() + script.text(),
+      )
+      expect outcome.exit_code == 0 and outcome.stderr == ""
+      expect worlds.squeezed_lines(outcome.stdout)
+        == tracing.report(world, block, script, stop, networks)
+    }
+  })
+}
+
 test "a block's report is the same as if it were the only block" (seed: u64) with scenarios {
   var rng = random.new(seed)
   world = worlds.random_world(edit rng)
   steps = world.random_script(edit rng).text()
-  command = ["show", "explain", "log"][rng.below(3)]
+  command = ["show", "explain", "log", "outages"][rng.below(4)]
   with_tool(() => {
     var reports = List<Text>()
     for block in world.blocks {
@@ -570,7 +630,7 @@ test "an option that's given twice is refused, in either spelling" with scenario
     "--at 1s -n 20 --at 2s",
     "--settled --settled",
   )
-  command = each("show", "explain", "log")
+  command = each("show", "explain", "log", "outages")
   with_tool(() => {
     outcome = run_command("{command} - {options}", input: repeated_steps)
     expect outcome.exit_code == 2 and outcome.stdout == ""

@@ -2,7 +2,7 @@
 // finds a cause by listing every chain to an owner. It calls none of the program's code.
 import ./simulation { Stop }
 import ./ticking { Model }
-import ./worlds { Block, Script, World }
+import ./worlds { Block, Script, World, time_words }
 
 // For each network, at each millisecond of the run: why its traffic doesn't arrive, if it doesn't.
 pub fn fates(world: World, block: Block, script: Script, stop: Stop) -> List<List<Text?>> {
@@ -61,4 +61,82 @@ fn is_allowed(model: Model, chain: [u32]) -> Bool {
 
 fn has_mute(model: Model, chain: [u32]) -> Bool {
   any i in 1..chain.size { model.channel(chain[i], chain[i - 1]).is_muted }
+}
+
+// `to` is the time that the run stopped, if the stretch hasn't ended.
+data Stretch { network: u32, cause: Text, from: Int, to: Int, has_ended: Bool }
+
+fn stretches(network: u32, history: [Text?]) -> List<Stretch> {
+  first_arrival = history.find_where(fate => fate is none) else return []
+  var found = List<Stretch>()
+  for from in first_arrival + 1..history.size {
+    reason = history[from] else continue
+    if history[from - 1] == reason { continue }
+    length = history[from..].find_where(fate => fate != reason)
+    to = if length is some(wait) { from + wait } else { history.size - 1 }
+    found.push(Stretch { network, cause: reason, from, to, has_ended: length is not none })
+  }
+
+  found
+}
+
+fn Stretch.row(self) -> Text {
+  span = if @has_ended {
+    "from {time_words(@from)} to {time_words(@to)}"
+  } else {
+    "since {time_words(@from)}"
+  }
+
+  "{@network} {@cause} {time_words(@to - @from)} {span}"
+}
+
+fn summary_lines(networks: [u32], lost: [Stretch]) -> List<Text> {
+  ever_out = networks.count(network => lost.any(stretch => stretch.network == network))
+  var lines: List<Text> = ["networks that lost traffic: {ever_out} of {networks.size}"]
+  for reason in ["cut off", "policy", "muted", "converging"] {
+    var count = 0, longest = -1, worst = ""
+    for network in networks {
+      own = lost.filter(stretch => stretch.network == network and stretch.cause == reason)
+      if own.is_empty() { continue }
+      count += 1
+      total = own.sum(stretch => stretch.to - stretch.from)
+      if total > longest {
+        longest = total
+        worst = "{network}, {time_words(total)} in all"
+      }
+    }
+
+    if count > 0 { lines.push("{reason} {count} worst: {worst}") }
+  }
+
+  lines
+}
+
+// What `outages` has to print for these networks, with each run of spaces as one.
+pub fn report(
+  world: World,
+  block: Block,
+  script: Script,
+  stop: Stop,
+  networks: [u32],
+) -> List<Text> {
+  histories = fates(world, block, script, stop)
+  var lost = List<Stretch>(), rows = List<Text>()
+  for index, network in world.numbers {
+    if not networks.has(network) { continue }
+    history = histories[index]
+    if not history.has(none) and history[history.size - 1] is some(reason) {
+      rows.push("{network} {reason} - never arrived")
+    }
+
+    for stretch in stretches(network, history) {
+      rows.push(stretch.row())
+      lost.push(stretch)
+    }
+  }
+
+  var lines: List<Text> = ["{block.prefix} at {time_words(histories[0].size - 1)}", ""]
+  lines.append(summary_lines(networks, lost))
+  if not rows.is_empty() { lines.push("") }
+  lines + rows
 }
