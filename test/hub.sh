@@ -23,6 +23,8 @@ awk -v n=$n 'BEGIN {
 
 run show flaps
 [ "$(grep -c 'via provider' out)" = $((n - 2)) ]
+run outages flaps
+[ "$(grep -Ec 'cut off +500ms +from' out)" = $((n - 2)) ]
 
 # The hub loses its route, and each neighbor is told why it offers nothing.
 echo "at 1m drop 1 2" | cat star - > lost
@@ -47,4 +49,18 @@ for relationship in 'customer %d of 1' 'peer %d with 1' 'customer 1 of %d'; do
   [ "$(grep -c '^  lost' out)" = $((n - 2)) ]
   run log owners -n 1
   [ "$(grep -c 'penalty at 1000' out)" = $((n - 1)) ]
+  run outages owners
+  grep -qx "networks that lost traffic: 0 of $n" out
 done
+
+# The hub loses its owners one by one, worst first, and as many other networks depend on it.
+awk -v n=$n 'BEGIN {
+  print "network 1"
+  for (i = n; i >= 2; i--) {
+    print "network", i "\ncustomer", i, "of 1"
+    if (i % 2 == 0) print "block 192.0.2.0/24 at", i "\nat", (n + 1 - i) "s drop 1", i
+  }
+}' > dwindling
+
+run outages dwindling
+[ "$(grep -Ec 'cut off +10ms +since' out)" = $((n / 2)) ]

@@ -29,6 +29,17 @@ awk 'BEGIN {
 grep -q "mutes 20000's route" out
 [ "$(grep -c 'messages between' out)" = 2 ]
 
+# So every other network is still out when the run is quiet, and none is once it has settled.
+"$PROGRAM" outages wide > out
+[ "$(grep -c ' muted .* since ' out)" = 19999 ]
+"$PROGRAM" outages wide --settled > out
+grep -qx 'networks that lost traffic: 19999 of 20000' out
+grep -Eqx '  cut off +19999 +worst: 1, 3m0s in all' out
+[ "$(grep -Ec 'since|never' out)" = 0 ]
+grep '^777 ' out | tr -s ' ' > rows
+[ -s rows ]
+"$PROGRAM" outages wide --settled -n 777 | grep '^777 ' | tr -s ' ' | cmp rows -
+
 # Without the flaps, uneven delays alone cost no network its route or a penalty.
 grep -Ev 'drop|restore' wide > calm
 "$PROGRAM" explain calm > out
