@@ -5,6 +5,7 @@
 // *elder*, which is a vertex of lower rank. So a loop can't keep itself reached. A vertex that
 // loses its last elder is given up, and comes back with a new rank if any reached vertex still
 // leads to it.
+part ranking
 
 pub type Vertex = Size
 
@@ -29,6 +30,58 @@ pub type Reach {
   // so that few vertices depend on any one arc.
   hopeful: Deque<Vertex> = Deque(),
 }
+  claim @nodes.size > 0 and @tallies.size == @nodes.size
+  claim every node in @nodes {
+    every target in node.targets { target < @nodes.size }
+  }
+  claim @nodes[origin].rank == 0
+  claim every node in @nodes { node.rank == unreached or 0 <= node.rank < @next_rank }
+
+  // The tallies are true.
+  claim every vertex, tally in @tallies {
+    tally.from_reached == arcs_into(@nodes, vertex, unreached)
+  }
+  claim every vertex, node in @nodes {
+    node.rank == unreached or @tallies[vertex].from_elders == arcs_into(@nodes, vertex, node.rank)
+  }
+
+  // Each vertex that's at odds with its tally is waiting to be looked at.
+  claim every vertex, node in @nodes {
+    if vertex != origin and node.rank != unreached and @tallies[vertex].from_elders == 0 {
+      @doubtful.has(vertex)
+    }
+  }
+
+  claim every vertex, node in @nodes {
+    if node.rank == unreached and @tallies[vertex].from_reached > 0 {
+      any waiting in @hopeful { waiting == vertex }
+    }
+  }
+
+pub spec fn vertex_count(graph: Reach) -> Int { graph.nodes.size }
+
+pub spec fn has_arc(graph: Reach, from: Vertex, to: Vertex) -> Bool {
+  graph.nodes.get(from) is some(node) and node.targets.has(to)
+}
+
+pub spec fn counts_as_reached(graph: Reach, vertex: Vertex) -> Bool {
+  graph.nodes.get(vertex) is some(node) and node.rank != unreached
+}
+
+// Whether at most this many open arcs lead from the origin to the vertex.
+spec fn is_within(graph: Reach, vertex: Vertex, steps: Int) -> Bool {
+  decreases steps
+
+  vertex == origin
+    or (steps > 0 and any from: Vertex {
+      has_arc(graph, from, vertex) and is_within(graph, from, steps - 1)
+    })
+}
+
+pub spec fn has_path(graph: Reach, vertex: Vertex) -> Bool {
+  opaque
+  any steps: Int { is_within(graph, vertex, steps) }
+}
 
 // A graph with no arcs, whose size counts the origin.
 pub fn Reach.new(size: Size) -> Reach {
@@ -44,6 +97,15 @@ pub fn Reach.is_reached(self, vertex: Vertex) -> Bool { @nodes[vertex].rank != u
 
 pub fn Reach.set_arc(edit self, from: Vertex, to: Vertex, is_open: Bool) {
   require from < @nodes.size and to < @nodes.size
+  claim every a: Vertex {
+    every b: Vertex {
+      has_arc(self, a, b) == if a == from and b == to { is_open } else { has_arc(old self, a, b) }
+    }
+  }
+
+  claim every vertex: Vertex {
+    counts_as_reached(self, vertex) == counts_as_reached(old self, vertex)
+  }
 
   edit targets = @nodes[from].targets
   if targets.has(to) == is_open { return }
@@ -58,28 +120,59 @@ pub fn Reach.set_arc(edit self, from: Vertex, to: Vertex, is_open: Bool) {
 
 // Catches up with the arcs, and returns the vertices whose answers may have changed.
 pub fn Reach.settle(edit self) -> List<Vertex> {
-  var changed = List<Vertex>()
-  while @doubtful.pop() is some(vertex) {
-    if vertex != origin and @is_reached(vertex) and @tallies[vertex].from_elders == 0 {
-      @give_up(vertex)
-      changed.push(vertex)
-    }
+  // **As a fresh search would find.** A vertex is reached exactly if open arcs lead to it.
+  claim every vertex: Vertex { counts_as_reached(self, vertex) == has_path(self, vertex) }
+  claim every vertex: Vertex {
+    result.has(vertex) or counts_as_reached(self, vertex) == counts_as_reached(old self, vertex)
   }
 
-  while @hopeful.pop_front() is some(vertex) {
-    if not @is_reached(vertex) and @tallies[vertex].from_reached > 0 {
-      @admit(vertex)
-      changed.push(vertex)
-    }
+  claim has_same_arcs(old self, self)
+
+  var changed = List<Vertex>()
+  while not @doubtful.is_empty() {
+    if @give_up_next() is some(vertex) { changed.push(vertex) }
+  }
+
+  while not @hopeful.is_empty() {
+    invariant @doubtful.is_empty()
+
+    if @admit_next() is some(vertex) { changed.push(vertex) }
+  }
+
+  prove every vertex: Vertex { counts_as_reached(self, vertex) == has_path(self, vertex) } by {
+    ranks_match_paths(self, vertex)
   }
 
   changed
 }
 
-fn Reach.give_up(edit self, vertex: Vertex) {
-  rank = replace(edit @nodes[vertex].rank, unreached)
+// Gives up the next doubtful vertex and returns it, if it really has lost its last elder.
+fn Reach.give_up_next(edit self) -> Vertex? {
+  claim moves_only(result, old self, self)
+
+  vertex = try @doubtful.pop()
+  rank = @nodes[vertex].rank
+  if vertex == origin or rank == unreached or @tallies[vertex].from_elders > 0 { return none }
+
+  @nodes[vertex].rank = unreached
+  proof one_node_changes(old @nodes, @nodes, vertex)
   @hopeful.push_back(vertex)
-  for target in @nodes[vertex].targets {
+  targets = @nodes[vertex].targets
+  for target in targets {
+    invariant @tallies.size == @nodes.size
+    invariant every other, before in old @tallies {
+      lost = if targets.has(other) and not _rest.has(other) { 1 } else { 0 }
+      @tallies[other].from_reached == before.from_reached - lost
+        and @tallies[other].from_elders
+          == before.from_elders - if rank < @nodes[other].rank { lost } else { 0 }
+    }
+
+    invariant every other, node in @nodes {
+      if other != origin and node.rank != unreached and @tallies[other].from_elders == 0 {
+        @doubtful.has(other)
+      }
+    }
+
     edit tally = @tallies[target]
     tally.from_reached -= 1
     if rank < @nodes[target].rank {
@@ -87,15 +180,42 @@ fn Reach.give_up(edit self, vertex: Vertex) {
       if tally.from_elders == 0 { @doubtful.push(target) }
     }
   }
+
+  vertex
 }
 
-// It takes the highest rank, so every reached vertex is its elder, and it's the elder of none.
-fn Reach.admit(edit self, vertex: Vertex) {
+// Admits the next hopeful vertex and returns it, if it really is ready. It takes the highest rank,
+// so every reached vertex is its elder, and it's the elder of none.
+fn Reach.admit_next(edit self) -> Vertex? {
+  claim moves_only(result, old self, self)
+
+  vertex = try @hopeful.pop_front()
+  if @nodes[vertex].rank != unreached or @tallies[vertex].from_reached == 0 { return none }
+
   @nodes[vertex].rank = @next_rank
   @next_rank += 1
+  proof one_node_changes(old @nodes, @nodes, vertex)
+  proof all_are_elders(old @nodes, vertex, old @next_rank)
   @tallies[vertex].from_elders = @tallies[vertex].from_reached
-  for target in @nodes[vertex].targets {
+  targets = @nodes[vertex].targets
+  for target in targets {
+    invariant @tallies.size == @nodes.size
+    invariant every other, before in old @tallies {
+      gained = if targets.has(other) and not _rest.has(other) { 1 } else { 0 }
+      @tallies[other].from_reached == before.from_reached + gained
+        and @tallies[other].from_elders
+          == if other == vertex { before.from_reached } else { before.from_elders }
+    }
+
+    invariant every other, node in @nodes {
+      if node.rank == unreached and @tallies[other].from_reached > 0 {
+        any waiting in @hopeful { waiting == other }
+      }
+    }
+
     @tallies[target].from_reached += 1
     if @tallies[target].from_reached == 1 { @hopeful.push_back(target) }
   }
+
+  vertex
 }

@@ -18,12 +18,51 @@ pub type Timeline {
   pub readonly has_arrived: Bool = false,
   pub readonly outages: List<Outage> = [],
 }
+  // **No overlap.** Each outage ends after it begins, and no later than any that follows begins.
+  claim every outage in @outages {
+    if outage.to is some(end) { outage.from < end }
+  }
+  claim every i, later in @outages {
+    every j in 0..i { @outages[j].to is some(end) and end <= later.from }
+  }
+
+  // An unbroken stretch with one cause is never split in two.
+  claim every i in 1..@outages.size {
+    @outages[i - 1].to != @outages[i].from or @outages[i - 1].cause != @outages[i].cause
+  }
+
+  claim @has_arrived or @outages.is_empty()
+
+spec fn covers(outage: Outage, time: Millis) -> Bool {
+  outage.from <= time and if outage.to is some(end) { time < end }
+}
+
+// Whether an outage with this cause includes this time.
+pub spec fn is_out(timeline: Timeline, time: Millis, cause: Cause) -> Bool {
+  any outage in timeline.outages { outage.cause == cause and covers(outage, time) }
+}
+
+// Whether the past is as it was, and from now on the network is out for just this cause, provided
+// that there is one and its traffic has arrived before.
+pub spec fn is_noted(before: Timeline, after: Timeline, now: Millis, cause: Cause?) -> Bool {
+  after.has_arrived == (before.has_arrived or cause is none) and every time: Millis {
+    every reason: Cause {
+      is_out(after, time, reason)
+        == if time < now {
+          is_out(before, time, reason)
+        } else {
+          before.has_arrived and cause == reason
+        }
+    }
+  }
+}
 
 pub fn Timeline.new() -> Timeline { Timeline {} }
 
 // Takes in how a moment ended. There's no cause if the traffic arrives.
 pub fn Timeline.note(edit self, now: Millis, cause: Cause?) {
   require if @outages.last() is some(last) { now > (last.to else last.from) }
+  claim is_noted(old self, self, now, cause)
 
   if edit @outages.last() is some(last) and last.to is none {
     if last.cause == cause { return }

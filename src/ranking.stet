@@ -1,0 +1,93 @@
+// Terms and lemmas for the claim that ranks and tallies find just what a fresh search would.
+part of reach
+
+spec fn feeds(node: Node, vertex: Vertex, below: Int) -> Bool {
+  node.rank < below and node.targets.has(vertex)
+}
+
+// How many arcs lead to this vertex from those whose ranks are below this one.
+spec fn arcs_into(nodes: [Node], vertex: Vertex, below: Int) -> Int {
+  claim result >= 0
+
+  nodes.count(node => feeds(node, vertex, below))
+}
+
+pub spec fn has_same_arcs(before: Reach, after: Reach) -> Bool {
+  after.nodes.size == before.nodes.size
+    and every vertex, node in before.nodes { identical(after.nodes[vertex].targets, node.targets) }
+}
+
+spec fn moves_only(moved: Vertex?, before: Reach, after: Reach) -> Bool {
+  has_same_arcs(before, after) and every vertex, node in before.nodes {
+    vertex == moved or after.nodes[vertex].rank == node.rank
+  }
+}
+
+spec fn share(node: Node, vertex: Vertex, below: Int) -> Int {
+  if feeds(node, vertex, below) { 1 } else { 0 }
+}
+
+proof fn one_node_changes(before: [Node], after: [Node], changed: Vertex) {
+  require changed < before.size and after.size == before.size
+  require every vertex, node in before { vertex == changed or identical(after[vertex], node) }
+  claim every vertex: Vertex {
+    every below: Int {
+      arcs_into(after, vertex, below) - arcs_into(before, vertex, below)
+        == share(after[changed], vertex, below) - share(before[changed], vertex, below)
+    }
+  }
+
+  prove identical(after, before.with_item_at(changed, after[changed]))
+}
+
+proof fn all_are_elders(nodes: [Node], vertex: Vertex, highest: Int) {
+  require highest <= unreached
+  require every node in nodes { node.rank == unreached or node.rank < highest }
+  claim arcs_into(nodes, vertex, highest) == arcs_into(nodes, vertex, unreached)
+}
+
+// Going from elder to elder lowers the rank, and so ends at the origin.
+proof fn elders_lead_back(graph: Reach, vertex: Vertex, steps: Int) {
+  require graph.doubtful.is_empty() and counts_as_reached(graph, vertex)
+  require graph.nodes[vertex].rank <= steps
+  claim is_within(graph, vertex, steps)
+  decreases steps
+
+  if vertex == origin { return }
+  rank = graph.nodes[vertex].rank
+  prove arcs_into(graph.nodes, vertex, rank) > 0
+  if graph.nodes.find_where(node => feeds(node, vertex, rank)) is some(elder) {
+    elders_lead_back(graph, elder, steps - 1)
+    prove has_arc(graph, elder, vertex)
+  }
+}
+
+// An arc from a reached vertex to one that isn't would have left that one hopeful.
+proof fn paths_are_followed(graph: Reach, vertex: Vertex, steps: Int) {
+  require graph.hopeful.is_empty() and is_within(graph, vertex, steps)
+  claim counts_as_reached(graph, vertex)
+  decreases steps
+
+  if vertex == origin { return }
+  prove every from: Vertex {
+    if has_arc(graph, from, vertex) and is_within(graph, from, steps - 1) {
+      counts_as_reached(graph, vertex)
+    }
+  } by {
+    paths_are_followed(graph, from, steps - 1)
+    prove feeds(graph.nodes[from], vertex, unreached)
+    prove arcs_into(graph.nodes, vertex, unreached) > 0
+  }
+}
+
+proof fn ranks_match_paths(graph: Reach, vertex: Vertex) {
+  require graph.doubtful.is_empty() and graph.hopeful.is_empty()
+  claim counts_as_reached(graph, vertex) == has_path(graph, vertex)
+
+  if counts_as_reached(graph, vertex) { elders_lead_back(graph, vertex, graph.nodes[vertex].rank) }
+  prove every steps: Int {
+    if is_within(graph, vertex, steps) { counts_as_reached(graph, vertex) }
+  } by {
+    paths_are_followed(graph, vertex, steps)
+  }
+}
