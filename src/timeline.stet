@@ -42,19 +42,27 @@ pub spec fn is_out(timeline: Timeline, time: Millis, cause: Cause) -> Bool {
   any outage in timeline.outages { outage.cause == cause and covers(outage, time) }
 }
 
-// Whether the past is as it was, and from now on the network is out for just this cause, provided
-// that there is one and its traffic has arrived before.
-pub spec fn is_noted(before: Timeline, after: Timeline, now: Millis, cause: Cause?) -> Bool {
-  after.has_arrived == (before.has_arrived or cause is none) and every time: Millis {
+// Whether the network is out for just this cause from this time on, if its traffic has ever
+// arrived.
+pub spec fn stands_at(timeline: Timeline, since: Int, cause: Cause?) -> Bool {
+  (timeline.has_arrived or cause is not none) and every time: Millis {
     every reason: Cause {
-      is_out(after, time, reason)
-        == if time < now {
-          is_out(before, time, reason)
-        } else {
-          before.has_arrived and cause == reason
-        }
+      if time >= since {
+        is_out(timeline, time, reason) == (timeline.has_arrived and cause == reason)
+      }
     }
   }
+}
+
+// Whether the past is as it was, and the timeline stands at this cause from now on.
+pub spec fn is_noted(before: Timeline, after: Timeline, now: Millis, cause: Cause?) -> Bool {
+  after.has_arrived == (before.has_arrived or cause is none)
+    and stands_at(after, now, cause)
+    and every time: Millis {
+      every reason: Cause {
+        if time < now { is_out(after, time, reason) == is_out(before, time, reason) }
+      }
+    }
 }
 
 pub fn Timeline.new() -> Timeline { Timeline {} }

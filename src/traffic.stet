@@ -28,6 +28,33 @@ pub type Tracker {
   next_hops: SideTable<NetworkId, NetworkId?>,
   pub readonly timelines: Map<NetworkId, Timeline>,  // of just the networks that are tracked
   unjudged: Set<NetworkId>,  // the tracked networks whose causes may have changed
+  last_moment: Millis? = none,
+}
+  // No other network's timeline is out of date.
+  claim every network, history in @timelines {
+    @unjudged.has(network)
+      or (@last_moment is some(then)
+        and timeline.stands_at(history, then, known_cause(@chains, network)))
+  }
+
+spec fn first_cause(has_chain: fn(Layer) -> Bool) -> Cause? {
+  match (has_chain(:in_use), has_chain(:up), has_chain(:allowed), has_chain(:unmuted)) {
+    (true, _, _, _) => none
+    (false, false, _, _) => :cut_off
+    (false, true, false, _) => :policy
+    (false, true, true, false) => :muted
+    (false, true, true, true) => :converging
+  }
+}
+
+// A network's cause when the graph last settled.
+spec fn known_cause(chains: Reach, network: NetworkId) -> Cause? {
+  first_cause(layer => reach.counts_as_reached(chains, vertex_of(network, layer)))
+}
+
+// The cause that a fresh search of the graph would find.
+spec fn true_cause(chains: Reach, network: NetworkId) -> Cause? {
+  first_cause(layer => reach.has_path(chains, vertex_of(network, layer)))
 }
 
 // The state before the first moment: every session is up, and nobody has a route or a mute.
@@ -92,26 +119,60 @@ fn Tracker.set_arc(edit self, arc: (Vertex, Vertex), is_open: Bool) {
 
 // Judges the traffic, after a moment's last round of messages.
 pub fn Tracker.end_moment(edit self, now: Millis) {
-  for vertex in @chains.settle() {
+  require if @last_moment is some(then) { now > then }
+
+  // **Nobody is missed.** It looks only at what changed, but every tracked network ends up as if it
+  // had been judged afresh.
+  claim every network, before in old @timelines {
+    @timelines.get(network) is some(after)
+      and timeline.is_noted(before, after, now, true_cause(@chains, network))
+  }
+
+  claim reach.has_same_arcs(old @chains, @chains)
+
+  @last_moment = now
+  changed = @chains.settle()
+  for done, vertex in changed {
+    invariant every network, _ in @timelines {
+      if (old @unjudged).has(network)
+          or any earlier in changed[..done] { network_of(earlier) == network } {
+        @unjudged.has(network)
+      }
+    }
+
     network = network_of(vertex)
     if @timelines.has(network) { _ = @unjudged.add(network) }
   }
 
-  for network in replace(edit @unjudged, Set()) {
-    cause = @cause(network)
-    edit outages = @timelines.get(network) else panic("only tracked networks are judged")
-    outages.note(now, cause)
+  judging = replace(edit @unjudged, Set())
+  prove every network, _ in @timelines {
+    judging.has(network) or known_cause(@chains, network) == known_cause(old @chains, network)
+  }
+
+  for network in judging {
+    invariant every other, _ in @timelines { (old @timelines).has(other) }
+    invariant every other, before in old @timelines {
+      @timelines.get(other) is some(after)
+        and if _rest.has(other) {
+          after == before
+        } else {
+          timeline.is_noted(before, after, now, known_cause(@chains, other))
+        }
+    }
+
+    edit history = @timelines.get(network) else panic("only tracked networks are judged")
+    history.note(now, cause_in(@chains, network))
   }
 }
 
 // Why this network's traffic didn't arrive when the last moment ended, or none if it did.
-pub fn Tracker.cause(self, network: NetworkId) -> Cause? {
-  if @has_chain(network, :in_use) { return none }
-  if not @has_chain(network, :up) { return :cut_off }
-  if not @has_chain(network, :allowed) { return :policy }
-  if @has_chain(network, :unmuted) { :converging } else { :muted }
-}
+pub fn Tracker.cause(self, network: NetworkId) -> Cause? { cause_in(@chains, network) }
 
-fn Tracker.has_chain(self, network: NetworkId, layer: Layer) -> Bool {
-  @chains.is_reached(vertex_of(network, layer))
+fn cause_in(chains: Reach, network: NetworkId) -> Cause? {
+  claim result == known_cause(chains, network)
+
+  if chains.is_reached(vertex_of(network, :in_use)) { return none }
+  if not chains.is_reached(vertex_of(network, :up)) { return :cut_off }
+  if not chains.is_reached(vertex_of(network, :allowed)) { return :policy }
+  if chains.is_reached(vertex_of(network, :unmuted)) { :converging } else { :muted }
 }
