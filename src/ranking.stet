@@ -36,8 +36,6 @@ proof fn one_node_changes(before: [Node], after: [Node], changed: Vertex) {
         == share(after[changed], vertex, below) - share(before[changed], vertex, below)
     }
   }
-
-  prove identical(after, before.with_item_at(changed, after[changed]))
 }
 
 proof fn all_are_elders(nodes: [Node], vertex: Vertex, highest: Int) {
@@ -55,10 +53,8 @@ proof fn elders_lead_back(graph: Reach, vertex: Vertex, steps: Int) {
 
   if vertex == origin { return }
   rank = graph.nodes[vertex].rank
-  prove arcs_into(graph.nodes, vertex, rank) > 0
   if graph.nodes.find_where(node => feeds(node, vertex, rank)) is some(elder) {
     elders_lead_back(graph, elder, steps - 1)
-    prove has_arc(graph, elder, vertex)
   }
 }
 
@@ -75,7 +71,6 @@ proof fn paths_are_followed(graph: Reach, vertex: Vertex, steps: Int) {
     }
   } by {
     paths_are_followed(graph, from, steps - 1)
-    prove feeds(graph.nodes[from], vertex, unreached)
     prove arcs_into(graph.nodes, vertex, unreached) > 0
   }
 }

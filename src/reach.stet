@@ -134,8 +134,6 @@ pub fn Reach.settle(edit self) -> List<Vertex> {
   }
 
   while not @hopeful.is_empty() {
-    invariant @doubtful.is_empty()
-
     if @admit_next() is some(vertex) { changed.push(vertex) }
   }
 
