@@ -1,7 +1,9 @@
 # Notes
 
 ## Open questions about the spec
-None is open. The owner has decided these:
+- **May `outages` be slow on a very long chain whose sessions all flap?** README.md gives the case. For now it is, since the speed that was asked for is on networks whose paths are short.
+
+The owner has decided these:
 
 - **How are routes ranked?** A network's own block comes first. Then a customer's route beats a peer's, which beats a provider's. Then the shorter path wins, and then the neighbor with the lower number.
 - **What is a flap, and what does it cost?** Losing a neighbor's route costs 1000, and a change of its path costs 500. A route is muted above 2000 and reused below 750. The penalty halves every 15 minutes, and stops at 12000. These are the figures that routers commonly ship with, and a scenario can set each one.
@@ -11,7 +13,7 @@ None is open. The owner has decided these:
 - **What may a network be named?** Any printable word that isn't just digits, even `*` or `-`, which the reports also use as marks.
 - **What happens at the clock's end?** A run that sends a message which would arrive after it is an error, even if `--at` stops the run sooner. So is `--settled` with a mute that lasts longer.
 - **Does `log` have a row for a flap that adds nothing?** No. It prints a penalty only when it rises, so not for a flap that finds it exactly at the ceiling.
-- **May the two slow cases that README.md names stay?** Yes.
+- **May the two slow cases that README.md names for a network with many neighbors stay?** Yes.
 
 ## Rules that must always hold
 1. Nobody carries traffic for free: a route learned from a peer or provider is offered only to customers.

@@ -7,6 +7,7 @@ import ./worlds
 
 const policy_example: [u8] = embed "../examples/policy.txt"
 const flapping_example: [u8] = embed "../examples/flapping.txt"
+const uplink_example: [u8] = embed "../examples/uplink.txt"
 
 fn with_tool(scene: fn()) {
   files = [("policy.txt", policy_example), ("flapping.txt", flapping_example)]
@@ -342,25 +343,10 @@ test "show gives each block the ticking model's routes and stopping time" (seed:
   })
 }
 
-const flapping_uplink: Str = """
-  network 10 farm
-  network 20 elm
-  network 30 ash
-  block 192.0.2.0/24 at farm
-  customer farm of elm
-  customer ash of elm
-  at 1m drop farm elm
-  at 2m restore farm elm
-  at 3m drop farm elm
-  at 4m restore farm elm
-  at 5m drop farm elm
-  at 6m restore farm elm
-  """
-
 test "outages gives a row for each cause in turn, and with --settled a mute's whole cost"
     with scenarios {
   with_tool(() => {
-    expect run_command("outages - --settled", input: flapping_uplink) == printed("""
+    expect run_command("outages - --settled", input: uplink_example) == printed("""
       192.0.2.0/24 at 33m3.705s
 
       networks that lost traffic: 2 of 3
@@ -386,7 +372,7 @@ test "outages gives a row for each cause in turn, and with --settled a mute's wh
 
 test "outages -n covers one network, and counts an outage that has only just begun" with scenarios {
   with_tool(() => {
-    expect run_command("outages - -n ash --at 3m", input: flapping_uplink) == printed("""
+    expect run_command("outages - -n ash --at 3m", input: uplink_example) == printed("""
       192.0.2.0/24 at 3m0s
 
       networks that lost traffic: 1 of 1
@@ -397,7 +383,7 @@ test "outages -n covers one network, and counts an outage that has only just beg
       ash  converging  20ms  from 2m0s to 2m0.02s
       ash  cut off     0s    since 3m0s
       """)
-    expect run_command("outages - -n yew", input: flapping_uplink)
+    expect run_command("outages - -n yew", input: uplink_example)
       == refused("the scenario has no network yew")
   })
 }
