@@ -575,6 +575,30 @@ test "every line of outages is as the model says, with or without -n" (seed: u64
   })
 }
 
+// farm has two blocks, and two providers that are peers.
+const two_uplinks: Str = """
+  network 10 farm
+  network 20 elm
+  network 30 ash
+  network 40 oak
+  block 192.0.2.0/24 at farm
+  block 198.51.100.0/24 at farm
+  customer farm of elm
+  customer farm of ash
+  peer elm with ash
+  peer oak with ash
+
+  """
+
+test "a wrong offer is refused, naming the network or block at fault" with scenarios {
+  with_tool(() => {
+    expect run_command("show -", input: "{two_uplinks}offer 192.0.2.0/24 from farm to elm oak\n")
+      == refused("line 11: no relationship between farm and oak is listed above this line")
+    expect run_command("show -", input: "{two_uplinks}offer 203.0.113.0/24 from farm to elm\n")
+      == refused("line 11: no block 203.0.113.0/24 is listed above this line")
+  })
+}
+
 test "a block's report is the same as if it were the only block" (seed: u64) with scenarios {
   var rng = random.new(seed)
   world = worlds.random_world(edit rng)

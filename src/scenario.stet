@@ -1,5 +1,5 @@
-// What the operator lists: the networks, their address blocks and business relationships, and a
-// script of what happens to their sessions.
+// What the operator lists: the networks, their address blocks and business relationships, who is
+// offered each block, and a script of what happens to their sessions.
 import addr
 import ./clock { Millis }
 import ./muting
@@ -17,12 +17,21 @@ pub data Session { first: NetworkId, second: NetworkId, role: Role }
 pub type Change = drop | restore | delay(Millis)
 pub data Step { time: Millis, session: SessionId, change: Change }
 
+// One block's lists of the neighbors that it's offered to, by the network that has each.
+pub type OfferLists { by_network: Map<NetworkId, Set<NetworkId>> = Map() }
+
+// A network with no list leaves nobody off.
+pub fn OfferLists.leaves_off(self, network: NetworkId, neighbor: NetworkId) -> Bool {
+  @by_network.get(network) is some(list) and not list.has(neighbor)
+}
+
 pub type Scenario {
   pub readonly networks: List<Network> = [],
   pub readonly sessions: List<Session> = [],
   pub readonly owners: Map<addr.Net, Set<NetworkId>> = Map(),  // in the order of the blocks' lines
   pub readonly script: List<Step> = [],  // in the order of its lines, whatever their times
   given_settings: muting.Settings? = none,
+  given_lists: Map<addr.Net, OfferLists> = Map(),
   by_number: Map<Number, NetworkId> = Map(),
   by_name: Map<Text, NetworkId> = Map(),
   by_ends: Map<(NetworkId, NetworkId), SessionId> = Map(),
@@ -75,6 +84,10 @@ pub fn Scenario.name_of(self, number: Number) -> Str {
 
 pub fn Scenario.settings(self) -> muting.Settings { @given_settings else muting.Settings {} }
 
+pub fn Scenario.offer_lists(self, block: addr.Net) -> OfferLists {
+  @given_lists.get(block) else OfferLists {}
+}
+
 // Whether there's just one new session, in which `first` has this role toward `second`.
 spec fn adds_session(
   before: Scenario,
@@ -107,6 +120,7 @@ fn Scenario.add(edit self, words: [Str]) {
     ["block", prefix, "at", owner] => @add_block(prefix, owner)
     ["customer", customer, "of", provider] => @add_session(customer, provider, :customer)
     ["peer", first, "with", second] => @add_session(first, second, :peer)
+    ["offer", prefix, "from", network, "to", _, ..] => @add_offer(prefix, network, words[5..])
     ["at", time, "drop", first, second] => @add_step(time, first, second, :drop)
     ["at", time, "restore", first, second] => @add_step(time, first, second, :restore)
     ["at", time, "delay", first, second, delay] =>
@@ -121,9 +135,10 @@ table expected_form(keyword: Str) -> Str {
   "block"    => "`block PREFIX at NETWORK`"
   "customer" => "`customer NETWORK of NETWORK`"
   "peer"     => "`peer NETWORK with NETWORK`"
+  "offer"    => "`offer PREFIX from NETWORK to NEIGHBOR ...`"
   "at"       => "`at TIME drop A B`, `at TIME restore A B` or `at TIME delay A B TIME`"
   "muting"   => "`muting off` or `muting SETTING VALUE ...`"
-  else       => "a line that begins with network, block, customer, peer, muting or at"
+  else       => "a line that begins with network, block, customer, peer, offer, muting or at"
 }
 
 fn Scenario.add_network(edit self, digits: Str, given_name: Str?) {
@@ -147,10 +162,7 @@ fn Scenario.add_network(edit self, digits: Str, given_name: Str?) {
 }
 
 fn Scenario.add_block(edit self, prefix: Str, owner: Str) {
-  block = addr.parse_net(prefix) else fail Mistake {
-    message: "`{prefix}` isn't a block's first address and length, such as 192.0.2.0/24",
-  }
-
+  block = parse_block(prefix)
   id = @listed(owner)
   if not @owners.get_or_insert(block, Set()).add(id) {
     fail Mistake { message: "{owner} already has {block}" }
@@ -172,11 +184,25 @@ fn Scenario.add_session(edit self, first_name: Str, second_name: Str, role: Role
   @sessions.push(Session { first, second, role })
 }
 
-fn Scenario.add_step(edit self, time: Str, first: Str, second: Str, change: Change) {
-  session = @by_ends.get(in_order(@listed(first), @listed(second))) else fail Mistake {
-    message: "no relationship between {first} and {second} is listed above this line",
+fn Scenario.add_offer(edit self, prefix: Str, name: Str, neighbors: [Str]) {
+  block = parse_block(prefix)
+  if not @owners.has(block) {
+    fail Mistake { message: "no block {prefix} is listed above this line" }
   }
 
+  network = @listed(name)
+  for neighbor in neighbors {
+    _ = @listed_session(name, neighbor)
+    id = @listed(neighbor)
+    edit lists = @given_lists.get_or_insert(block, OfferLists {})
+    if not lists.by_network.get_or_insert(network, Set()).add(id) {
+      fail Mistake { message: "{neighbor} is already on {name}'s list for {prefix}" }
+    }
+  }
+}
+
+fn Scenario.add_step(edit self, time: Str, first: Str, second: Str, change: Change) {
+  session = @listed_session(first, second)
   @script.push(Step { time: parse_time(time), session, change })
 }
 
@@ -225,6 +251,12 @@ fn Scenario.listed(self, word: Str) -> NetworkId {
   @find(word) else fail Mistake { message: "no network {word} is listed above this line" }
 }
 
+fn Scenario.listed_session(self, first: Str, second: Str) -> SessionId {
+  @by_ends.get(in_order(@listed(first), @listed(second))) else fail Mistake {
+    message: "no relationship between {first} and {second} is listed above this line",
+  }
+}
+
 fn in_order(a: NetworkId, b: NetworkId) -> (NetworkId, NetworkId) {
   if a < b { (a, b) } else { (b, a) }
 }
@@ -233,6 +265,12 @@ fn to_u32(word: Str) -> u32? { u32.of(try word.to_u64()) }
 
 fn parse_u32(word: Str) -> u32 {
   to_u32(word) else fail Mistake { message: "`{word}` isn't a number from 0 to 4294967295" }
+}
+
+fn parse_block(word: Str) -> addr.Net {
+  addr.parse_net(word) else fail Mistake {
+    message: "`{word}` isn't a block's first address and length, such as 192.0.2.0/24",
+  }
 }
 
 fn parse_time(word: Str) -> Millis {

@@ -49,6 +49,59 @@ test "a line of the wrong shape is shown the right one" {
   expect complaint("provider ash of 2").starts_with("expected a line that begins with network")
 }
 
+// After `two_networks`, this gives ash two blocks, and every network but yew for a neighbor.
+const neighborhood: Str = """
+  network 3 elm
+  network 4 oak
+  network 5 yew
+  block 2001:db8::/32 at ash
+  block 10.0.0.0/8 at ash
+  peer ash with 2
+  customer ash of elm
+  customer oak of ash
+
+  """
+
+test "offer lines add up to one list for a network and a block, however they're spelled" {
+  offers = each(
+    "offer 2001:db8::/32 from ash to 2 elm",
+    "offer 2001:db8::/32 from ash to 3\noffer 2001:DB8:0::/32 from 1 to 2",
+  )
+  scenario = parse("{two_networks}{neighborhood}{offers}")
+  (ash, elm, oak) = (NetworkId(0), NetworkId(2), NetworkId(3))
+  lists = scenario.offer_lists(parse_block("2001:db8::/32"))
+  expect not lists.leaves_off(ash, NetworkId(1)) and not lists.leaves_off(ash, elm)
+  expect lists.leaves_off(ash, oak) and not lists.leaves_off(oak, ash)
+  expect not scenario.offer_lists(parse_block("10.0.0.0/8")).leaves_off(ash, oak)
+}
+
+test "an offer needs its block, networks and relationships to be listed above it" {
+  expect complaint("{neighborhood}offer 10.0.0.1/8 from ash to elm")
+    == "`10.0.0.1/8` isn't a block's first address and length, such as 192.0.2.0/24"
+  expect complaint("{neighborhood}offer 10.0.0.0/9 from ash to elm")
+    == "no block 10.0.0.0/9 is listed above this line"
+  expect complaint("{neighborhood}offer 10.0.0.0/8 from {each("fir to ash", "ash to elm fir")}")
+    == "no network fir is listed above this line"
+
+  stranger = each("yew", "ash")
+  expect complaint("{neighborhood}offer 10.0.0.0/8 from ash to elm {stranger}")
+    == "no relationship between ash and {stranger} is listed above this line"
+}
+
+test "a neighbor may be on several lists, but not on the same one twice" {
+  first = "{neighborhood}offer 10.0.0.0/8 from ash to elm"
+  expect complaint("{first} oak 3") == "3 is already on ash's list for 10.0.0.0/8"
+  expect complaint("{first}\noffer 10.0.0.0/8 from 1 to oak elm")
+    == "elm is already on 1's list for 10.0.0.0/8"
+  expect complaint("{first}\noffer 2001:db8::/32 from ash to elm") == "none"
+  expect complaint("{first}\npeer oak with elm\noffer 10.0.0.0/8 from oak to elm") == "none"
+}
+
+test "an offer with no neighbor is refused" {
+  expect complaint("{neighborhood}offer 10.0.0.0/8 from {each("ash to", "ash to # elm", "ash")}")
+    == "expected `offer PREFIX from NETWORK to NEIGHBOR ...`"
+}
+
 test "a step names a session by its ends, in either order" {
   scenario = parse("{two_networks}peer ash with 2\nat 1m drop 2 ash\nat 0s delay ash 2 1.5s")
   expect scenario.script == [
