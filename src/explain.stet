@@ -131,12 +131,15 @@ fn why_it_lost(loser: Neighbor, winner: Neighbor, criterion: Criterion) -> Text 
 // The router can't know this, so it's read from the neighbor's own state.
 fn Decision.why_silent(self, end: End) -> Text {
   if @simulation.next_arrival(end) is not none { return "no offer at the moment" }
-  other = @simulation.router(@simulation.far_end(end).network)
+  far_end = @simulation.far_end(end)
+  other = @simulation.router(far_end.network)
   match other.choose(@simulation.now) {
     :no_route => "it has no route to offer"
+    _ if other.neighbors[far_end.neighbor].is_left_off =>
+      "it leaves {@scenario.name_of(@router.number)} off its list for this block"
     :via(index) =>
       "its route is from its {@title(other.neighbors[index])}, so only its customers get it"
-    :own_block => panic("an owner offers its block to every neighbor")
+    :own_block => panic("an owner offers its block to every neighbor that it doesn't leave off")
   }
 }
 

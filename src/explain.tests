@@ -84,6 +84,22 @@ test "a message that's on its way is mentioned, and isn't blamed on policy" {
     == ["none provider 2 - no offer at the moment", "an update is due at 5.01s"]
 }
 
+test "a list is the reason ahead of policy, but not if the session is down or there's no route" {
+  // 4's route is from its peer 3, so its provider 6 couldn't have it in any case.
+  source = "{diamond}network 6\ncustomer 4 of 6\noffer {worlds.block} from 4 to 1\n"
+  expect explained(source, 6)[1..] == ["none customer 4 - it leaves 6 off its list for this block"]
+  expect explained(source, 6, :at(19))[1..] == ["none customer 4 - it has no route to offer"]
+  expect explained("{source}at 1s drop 4 6", 6)[1..] == ["down customer 4 - the session is down"]
+}
+
+test "being on a list doesn't get a provider a peer's route" {
+  source = "{diamond}network 6\ncustomer 4 of 6\noffer {worlds.block} from 4 to 6\n"
+  expect explained(source, 6) == [
+    "6 has no route",
+    "none customer 4 - its route is from its peer 3, so only its customers get it",
+  ]
+}
+
 test "a mute that outlasts the clock has no time to end" {
   script = "muting withdrawal 3000 half-life 30000y\nat 1s drop 1 2"
   expect explained("{diamond}{script}", 1).last() == "penalty 3000, muted until the clock ends"

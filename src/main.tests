@@ -590,6 +590,106 @@ const two_uplinks: Str = """
 
   """
 
+const steered: Str = "{two_uplinks}offer 192.0.2.0/24 from farm to elm\n"
+
+test "a list steers its block, and leaves the network's other block alone" with scenarios {
+  with_tool(() => {
+    expect run_command("show -", input: steered) == printed("""
+      192.0.2.0/24 at 30ms
+
+      farm  own block     farm
+      elm   via customer  elm > farm
+      ash   via peer      ash > elm > farm
+      oak   no route
+
+      198.51.100.0/24 at 20ms
+
+      farm  own block     farm
+      elm   via customer  elm > farm
+      ash   via customer  ash > farm
+      oak   via peer      oak > ash > farm
+      """)
+  })
+}
+
+test "explain says who is left off a list, and a flap costs them no penalty" with scenarios {
+  input = "{steered}at 1m drop farm ash\nat 2m restore farm ash\n"
+  with_tool(() => {
+    expect run_command("explain - -n ash -b 192.0.2.0/24", input: input) == printed("""
+      192.0.2.0/24 at 2m0.01s
+
+      ash uses ash > elm > farm
+        won   peer elm       elm > farm  the only usable route
+        none  customer farm  -           it leaves ash off its list for this block
+        none  peer oak       -           it has no route to offer
+      """)
+  })
+}
+
+// elm and oak have lists for a block that they only pass on.
+const transit_lists: Str = """
+  network 10 farm
+  network 20 elm
+  network 30 ash
+  network 40 oak
+  network 50 yew
+  network 60 fir
+  block 192.0.2.0/24 at farm
+  customer farm of elm
+  customer elm of ash
+  peer elm with oak
+  customer yew of elm
+  customer oak of ash
+  customer yew of oak
+  customer fir of oak
+  offer 192.0.2.0/24 from elm to ash
+  offer 192.0.2.0/24 from 20 to 50
+  offer 192.0.2.0/24 from oak to fir
+
+  """
+
+test "a network may have a list for a block that it doesn't own" with scenarios {
+  with_tool(() => {
+    expect run_command("show -", input: transit_lists) == printed("""
+      192.0.2.0/24 at 40ms
+
+      farm  own block     farm
+      elm   via customer  elm > farm
+      ash   via customer  ash > elm > farm
+      oak   via provider  oak > ash > elm > farm
+      yew   via provider  yew > elm > farm
+      fir   via provider  fir > oak > ash > elm > farm
+      """)
+  })
+}
+
+test "explain doesn't blame the list of a network that has no route" with scenarios {
+  input = "{transit_lists}at 1m drop elm ash\n"
+  with_tool(() => {
+    expect run_command("explain - -n yew", input: input) == printed("""
+      192.0.2.0/24 at 1m0.02s
+
+      yew uses yew > elm > farm
+        won   provider elm  elm > farm  the only usable route
+        none  provider oak  -           it has no route to offer
+      """)
+  })
+}
+
+test "a neighbor that's left off gets no message, even when its session comes back" with scenarios {
+  input = "{transit_lists}at 1m drop yew oak\nat 2m restore yew oak\n"
+  with_tool(() => {
+    expect run_command("log - -n yew", input: input) == printed("""
+      192.0.2.0/24 at 2m0s
+
+      20ms  yew  is offered elm > farm
+      20ms  yew  now uses yew > elm > farm
+      1m0s  *    the session between yew and oak drops
+      2m0s  *    the session between yew and oak is restored
+      """)
+  })
+}
+
 test "a wrong offer is refused, naming the network or block at fault" with scenarios {
   with_tool(() => {
     expect run_command("show -", input: "{two_uplinks}offer 192.0.2.0/24 from farm to elm oak\n")

@@ -11,7 +11,8 @@ pub type Heard = nothing | accepted(Route) | rejected(Route)
 pub data Neighbor {
   number: Number,
   role: Role,
-  is_up: Bool = true,  // whether the session with it is up
+  is_left_off: Bool = false,  // whether this router has a list for the block that leaves it off
+  is_up: Bool = true,         // whether the session with it is up
   heard: Heard = :nothing,
   told: Route? = none,  // the route that this router has offered it, and not withdrawn
   flaps: History = History.new(),
@@ -95,6 +96,7 @@ pub spec fn keeps_identities(before: Router, after: Router) -> Bool {
     and every index, neighbor in before.neighbors {
       after.neighbors[index].number == neighbor.number
         and after.neighbors[index].role == neighbor.role
+        and after.neighbors[index].is_left_off == neighbor.is_left_off
     }
 }
 
@@ -121,12 +123,17 @@ pub fn Router.new(number: Number, owns_block: Bool, settings: Settings) -> Route
 }
 
 // Returns the new neighbor's index.
-pub fn Router.add_neighbor(edit self, number: Number, role: Role) -> Size {
+pub fn Router.add_neighbor(
+  edit self,
+  number: Number,
+  role: Role,
+  is_left_off: Bool = false,
+) -> Size {
   claim result == (old @neighbors).size
-  claim @neighbors == old @neighbors + [Neighbor { number, role }]
+  claim @neighbors == old @neighbors + [Neighbor { number, role, is_left_off }]
 
   @announced = none
-  @neighbors.push(Neighbor { number, role })
+  @neighbors.push(Neighbor { number, role, is_left_off })
   @neighbors.size - 1
 }
 
@@ -347,8 +354,9 @@ pub fn Router.route_for(self, choice: Choice) -> Route? {
   }
 }
 
+// A list only takes neighbors away. Those that are on it still get just what the policy allows.
 fn Router.may_offer(self, choice: Choice, to: Neighbor) -> Bool {
-  to.is_up and match choice {
+  to.is_up and not to.is_left_off and match choice {
     :own_block => true
     :via(index) => policy.may_offer(@neighbors[index].role, to.role)
     :no_route => false
@@ -361,7 +369,7 @@ spec fn is_right_offer(router: Router, to: Neighbor, offer: Route?, now: Millis)
 }
 
 spec fn is_offer_of(router: Router, choice: Choice, to: Neighbor, offer: Route?) -> Bool {
-  if not to.is_up { return offer is none }
+  if not to.is_up or to.is_left_off { return offer is none }
   match choice {
     :own_block => offer is some(route) and route.hops.value == [router.number]
     :via(index) => {

@@ -74,6 +74,20 @@ test "a dropped session loses its route, and a restored one is told the router's
   expect router.choose(0) == :no_route
 }
 
+test "a neighbor that's left off is heard, but is sent nothing, even over a new session" {
+  var router = sample_router()
+  left_off = router.add_neighbor(40, :customer, is_left_off: true)
+  router.receive(left_off, path([40]), 0)
+  expect router.announce(0)
+    == [offer(customer, [1, 40]), offer(peer, [1, 40]), offer(provider, [1, 40])]
+
+  router.drop_session(left_off, 0)
+  expect router.announce(0) == [withdrawal(customer), withdrawal(peer), withdrawal(provider)]
+  router.receive(peer, path([20]), 0)
+  router.restore_session(left_off)
+  expect router.announce(0) == [offer(customer, [1, 20])]
+}
+
 fn Router.points(self, index: Size) -> Int { @neighbors[index].flaps.peak / muting.point }
 
 test "losing a route costs 1000 and changing it 500, but gaining or repeating it is free" {

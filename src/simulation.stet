@@ -9,7 +9,7 @@ import ./muting { History }
 import ./policy
 import ./route { Number, Route }
 import ./router { Neighbor, Router, Update }
-import ./scenario { NetworkId, Scenario, Session, SessionId, Step }
+import ./scenario { NetworkId, OfferLists, Scenario, Session, SessionId, Step }
 import ./traffic { Hop, Tracker }
 
 const default_delay: Millis = 10
@@ -160,6 +160,7 @@ fn Simulation.new(
   claim is_decided(result)
 
   owners = scenario.owners.get(block) else panic("the block is one of the scenario's")
+  lists = scenario.offer_lists(block)
   var nodes = SideTable<NetworkId, Node>.new()
   for id: NetworkId, network in scenario.networks {
     invariant every node in nodes.items {
@@ -184,27 +185,34 @@ fn Simulation.new(
     invariant has_no_stray_link(simulation)
     invariant every done in 0..Int(id) { is_connected(simulation, done, scenario.sessions[done]) }
 
-    simulation.connect(id, session)
+    simulation.connect(id, session, lists)
   }
 
   simulation
 }
 
-fn Simulation.connect(edit self, id: SessionId, session: Session) {
+fn Simulation.connect(edit self, id: SessionId, session: Session, lists: OfferLists) {
   proved require Int(id) == @wires.items.size and session.first != session.second
   proved require every node in @nodes.items { node.links.size == node.router.neighbors.size }
   claim if has_no_stray_link(old self) { has_no_stray_link(self) }
 
-  first = @introduce(session.first, session.second, policy.opposite(session.role))
-  second = @introduce(session.second, session.first, session.role)
+  first = @introduce(session.first, session.second, policy.opposite(session.role), lists)
+  second = @introduce(session.second, session.first, session.role, lists)
   @nodes[session.first].links.push(Link { session: id, far_end: second })
   @nodes[session.second].links.push(Link { session: id, far_end: first })
   @wires.push(Wire { ends: [first, second] })
 }
 
-fn Simulation.introduce(edit self, network: NetworkId, other: NetworkId, role: policy.Role) -> End {
+fn Simulation.introduce(
+  edit self,
+  network: NetworkId,
+  other: NetworkId,
+  role: policy.Role,
+  lists: OfferLists,
+) -> End {
   number = @nodes[other].router.number
-  End { network, neighbor: @nodes[network].router.add_neighbor(number, role) }
+  is_left_off = lists.leaves_off(network, other)
+  End { network, neighbor: @nodes[network].router.add_neighbor(number, role, is_left_off) }
 }
 
 fn Simulation.next_moment(self, stop: Stop) -> Millis? {
