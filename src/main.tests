@@ -626,6 +626,25 @@ test "explain says who is left off a list, and a flap costs them no penalty" wit
   })
 }
 
+test "outages blames policy while only chains that a list bars are up" with scenarios {
+  input = "{steered}at 1m drop farm elm\nat 3m restore farm elm\n"
+  with_tool(() => {
+    expect run_command("outages - -b 192.0.2.0/24", input: input) == printed("""
+      192.0.2.0/24 at 3m0.03s
+
+      networks that lost traffic: 2 of 4
+        policy      2  worst: elm, 2m0s in all
+        converging  2  worst: ash, 20ms in all
+
+      elm  policy      2m0s  from 1m0s to 3m0s
+      elm  converging  10ms  from 3m0s to 3m0.01s
+      ash  policy      2m0s  from 1m0s to 3m0s
+      ash  converging  20ms  from 3m0s to 3m0.02s
+      oak  policy      -     never arrived
+      """)
+  })
+}
+
 // elm and oak have lists for a block that they only pass on.
 const transit_lists: Str = """
   network 10 farm

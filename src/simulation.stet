@@ -175,7 +175,7 @@ fn Simulation.new(
     steps_left: scenario.script.size,
     undecided: owners,
     logged: Set.of(logged),
-    tracker: if tracked.is_empty() { none } else { Tracker(scenario, owners, tracked) },
+    tracker: if tracked.is_empty() { none } else { Tracker(scenario, owners, lists, tracked) },
   }
 
   for step in scenario.script { simulation.schedule(step.time, :perform(step)) }

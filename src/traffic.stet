@@ -4,7 +4,7 @@
 import ./clock { Millis }
 import ./policy { Role }
 import ./reach { Reach, Vertex }
-import ./scenario { NetworkId, Scenario }
+import ./scenario { NetworkId, OfferLists, Scenario }
 import ./timeline { Cause, Timeline }
 
 // A route is *climbing* while it has only gone from customers to their providers. Only then may it
@@ -24,6 +24,7 @@ fn network_of(vertex: Vertex) -> NetworkId { NetworkId((vertex - 1) / layer_coun
 pub data Hop { sender: NetworkId, hearer: NetworkId, role: Role }
 
 pub type Tracker {
+  lists: OfferLists,
   chains: Reach,
   next_hops: SideTable<NetworkId, NetworkId?>,
   pub readonly timelines: Map<NetworkId, Timeline>,  // of just the networks that are tracked
@@ -58,8 +59,14 @@ spec fn true_cause(chains: Reach, network: NetworkId) -> Cause? {
 }
 
 // The state before the first moment: every session is up, and nobody has a route or a mute.
-pub fn Tracker.new(scenario: Scenario, owners: Set<NetworkId>, tracked: [NetworkId]) -> Tracker {
+pub fn Tracker.new(
+  scenario: Scenario,
+  owners: Set<NetworkId>,
+  lists: OfferLists,
+  tracked: [NetworkId],
+) -> Tracker {
   var tracker = Tracker {
+    lists,
     chains: Reach(1 + scenario.networks.size * layer_count),
     next_hops: SideTable<NetworkId, NetworkId?>.filled(scenario.networks, none),
     timelines: Map.of(tracked, network => (network, Timeline())),
@@ -90,8 +97,9 @@ pub fn Tracker.new(scenario: Scenario, owners: Set<NetworkId>, tracked: [Network
 // `is_muted` is whether the hearer has muted the sender.
 pub fn Tracker.set_hop(edit self, hop: Hop, is_up: Bool, is_muted: Bool) {
   @set_arc((vertex_of(hop.sender, :up), vertex_of(hop.hearer, :up)), is_up)
-  @set_arc(policy_arc(hop, :allowed_climbing, :allowed), is_up)
-  @set_arc(policy_arc(hop, :unmuted_climbing, :unmuted), is_up and not is_muted)
+  is_allowed = is_up and not @lists.leaves_off(hop.sender, hop.hearer)
+  @set_arc(policy_arc(hop, :allowed_climbing, :allowed), is_allowed)
+  @set_arc(policy_arc(hop, :unmuted_climbing, :unmuted), is_allowed and not is_muted)
 }
 
 fn policy_arc(hop: Hop, climbing: Layer, any_route: Layer) -> (Vertex, Vertex) {
