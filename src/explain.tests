@@ -132,6 +132,8 @@ test "what's said of a silent neighbor agrees with the model" (seed: u64) {
       row = "none {roles[world.cost(network, neighbor)]} {neighbor} -"
       match paths.get(neighbor) {
         none => expected.push("{row} it has no route to offer")
+        some(_) if block.leaves_off(neighbor, network) =>
+          expected.push("{row} it leaves {network} off its list for this block")
         some(path) if not world.pays_its_way([network] + path) => {
           source = "{roles[world.cost(neighbor, path[1])]} {path[1]}"
           expected.push("{row} its route is from its {source}, so only its customers get it")
@@ -235,6 +237,10 @@ fn expected_loss(model: Model, loser: u32, winner: u32, to: u32) -> Text {
 }
 
 fn expected_silence(model: Model, from: u32, to: u32) -> Text {
+  if model.paths().has(from) and model.block.leaves_off(from, to) {
+    return "it leaves {to} off its list for this block"
+  }
+
   if not model.channel(from, to).letters.is_empty() { return "no offer at the moment" }
   path = model.paths().get(from) else return "it has no route to offer"
   expect not model.world.pays_its_way([to] + path)

@@ -795,7 +795,11 @@ test "a damaged scenario is run or refused, and never crashes or hangs" (
   position: u16,
   new_byte: u8?,
 ) with scenarios {
-  var input = concat(["muting mute 900 reuse 50 half-life 1m\n", flapping_example])
+  var input = concat([
+    "muting mute 900 reuse 50 half-life 1m\n",
+    flapping_example,
+    "offer 192.0.2.0/24 from delta to elm\n",
+  ])
   index = Int(position) % input.size
   if new_byte is some(byte) { input[index] = byte } else { input.truncate(index) }
   with_tool(() => {

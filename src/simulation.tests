@@ -79,6 +79,20 @@ test "at no moment does a path go unpaid or use a session that was never listed"
   }
 }
 
+test "a neighbor that's left off never gets a message, a penalty or a mute" (seed: u64) {
+  var rng = random.new(seed)
+  world = worlds.random_world(edit rng)
+  script = world.random_script(edit rng)
+  for block in world.blocks {
+    simulation = simulate_text(world.text() + script.text(), :when_settled, block.prefix)
+    for entry in simulation.entries {
+      :news(network, :heard(from, _) | :penalized(from, _) | :muted(from)) =
+        entry.happening else continue
+      expect not block.leaves_off(from, simulation.router(network).number)
+    }
+  }
+}
+
 test "in the middle of a script, every route and mute is as the ticking model says" (seed: u64) {
   var rng = random.new(seed)
   world = worlds.random_world(edit rng)

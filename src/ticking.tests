@@ -60,7 +60,7 @@ fn Diary.note_step(edit self, cue: Cue, was_up: Bool) {
 
 pub type Model {
   pub readonly world: World,
-  block: Block,
+  pub readonly block: Block,
   pub readonly script: Script,
   pub readonly now: Int = 0,
   channels: Map<(u32, u32), Channel> = Map(),  // by sender and receiver
@@ -206,6 +206,7 @@ fn Model.send(edit self) {
   paths = @paths()
   @note_choices(paths)
   for (from, to), edit channel in @channels {
+    if @block.leaves_off(from, to) { continue }
     var path = paths.get(from) else []
     if path.size > 1 and not @world.pays(path[1], from) and not @world.pays(to, from) { path = [] }
     if channel.is_up and path != channel.sent {

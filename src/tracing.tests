@@ -56,7 +56,7 @@ fn is_up(model: Model, chain: [u32]) -> Bool {
 }
 
 fn is_allowed(model: Model, chain: [u32]) -> Bool {
-  model.world.pays_its_way(chain) and is_up(model, chain)
+  model.world.pays_its_way(chain) and model.block.keeps_to_lists(chain) and is_up(model, chain)
 }
 
 fn has_mute(model: Model, chain: [u32]) -> Bool {

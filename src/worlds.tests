@@ -8,11 +8,14 @@ const prefixes: List<Text> = [block, "192.0.2.0/25", "0.0.0.0/0", "2001:db8::/32
 
 // Unless they're peers, `a` is the customer of `b`.
 pub data Tie { a: u32, b: u32, are_peers: Bool }
-pub data Block { prefix: Text, owners: List<u32> }
+
+// One `offer` line.
+pub data Offer { from: u32, to: List<u32> }
+pub data Block { prefix: Text, owners: List<u32>, offers: List<Offer> = [] }
 pub data World { numbers: List<u32>, blocks: List<Block>, ties: List<Tie> }
 
 // A world may be in several pieces, and have rings of customers. Its blocks may overlap, and have
-// two owners each.
+// two owners each. About half of them have lists.
 pub fn random_world(edit rng: random.Rng) -> World {
   var numbers = List.filled_by(2 + rng.below(7), i => u32(i + 1))
   rng.shuffle(edit numbers)
@@ -34,7 +37,36 @@ pub fn random_world(edit rng: random.Rng) -> World {
     blocks.push(Block { prefix, owners: rng.sample(numbers, if rng.chance(0.2) { 2 } else { 1 }) })
   }
 
-  World { numbers, blocks, ties }
+  var world = World { numbers, blocks, ties }
+  for index in 0..world.blocks.size {
+    if rng.chance(0.5) { world.blocks[index].offers = world.random_offers(edit rng) }
+  }
+
+  world
+}
+
+// Any network may have a list, with neighbors in any role, and its lines may be far apart.
+fn World.random_offers(self, edit rng: random.Rng) -> List<Offer> {
+  var offers = List<Offer>()
+  for from in @numbers {
+    neighbors = @neighbors(from)
+    if neighbors.is_empty() or rng.chance(0.5) { continue }
+    list = rng.sample(neighbors, 1 + rng.below(neighbors.size))
+    for to in list.chunks(1 + rng.below(list.size)) { offers.push(Offer { from, to }) }
+  }
+
+  rng.shuffle(edit offers)
+  offers
+}
+
+pub fn Block.leaves_off(self, network: u32, neighbor: u32) -> Bool {
+  lines = @offers.filter(offer => offer.from == network)
+  not lines.is_empty() and not lines.any(offer => offer.to.has(neighbor))
+}
+
+// Whether no network on a path, which ends at an owner, leaves off the one that hears it next.
+pub fn Block.keeps_to_lists(self, path: [u32]) -> Bool {
+  every i in 1..path.size { not @leaves_off(path[i], path[i - 1]) }
 }
 
 pub fn World.random_block(self, edit rng: random.Rng) -> Block { @blocks[rng.below(@blocks.size)] }
@@ -50,6 +82,13 @@ pub fn World.text(self) -> Text {
     text.add(
       if tie.are_peers { "peer {tie.a} with {tie.b}\n" } else { "customer {tie.a} of {tie.b}\n" }
     )
+  }
+
+  for listed in @blocks {
+    for offer in listed.offers {
+      neighbors = offer.to.map(neighbor => "{neighbor}").join(" ")
+      text.add("offer {listed.prefix} from {offer.from} to {neighbors}\n")
+    }
   }
 
   text
@@ -270,6 +309,7 @@ pub fn World.settled_paths(self, routed: Block) -> Map<u32, List<u32>> {
     var offers = List<List<u32>>()
     for network, path in paths {
       for neighbor in @neighbors(network) {
+        if routed.leaves_off(network, neighbor) { continue }
         longer = [neighbor] + path
         if not paths.has(neighbor) and @pays_its_way(longer) { offers.push(longer) }
       }
