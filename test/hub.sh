@@ -31,6 +31,20 @@ echo "at 1m drop 1 2" | cat star - > lost
 run explain lost
 [ "$(grep -c 'provider 1  -  it has no route to offer' out)" = $((n - 2)) ]
 
+# The hub lists just its odd neighbors, half of them on one line and the rest on a line each.
+awk -v n=$n 'BEGIN {
+  printf "offer 192.0.2.0/24 from 1 to"
+  for (i = 3; i <= n; i += 4) printf " %d", i
+  print ""
+  for (i = 5; i <= n; i += 4) print "offer 192.0.2.0/24 from 1 to", i
+}' | cat flaps - > listed
+
+run explain listed
+[ "$(grep -c 'off its list for this block' out)" = $((n / 2)) ]
+run outages listed
+[ "$(grep -Ec 'cut off +500ms +from' out)" = $((n / 2 - 1)) ]
+[ "$(grep -Ec 'policy +- +never arrived' out)" = $((n / 2 - 1)) ]
+
 # The same goes for every command, whatever the neighbors are to the hub. Here they all have the
 # block too, so each drop costs the hub a route that it could have chosen.
 n=150000
