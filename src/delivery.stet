@@ -77,6 +77,12 @@ spec fn is_up_at(simulation: Simulation, end: End) -> Bool {
     and neighbor.is_up
 }
 
+spec fn is_left_off_at(simulation: Simulation, end: End) -> Bool {
+  simulation.nodes.get(end.network) is some(node)
+    and node.router.neighbors.get(end.neighbor) is some(neighbor)
+    and neighbor.is_left_off
+}
+
 spec fn leaves_other_ends(changed: End, before: Simulation, after: Simulation) -> Bool {
   every end: End {
     if end != changed {

@@ -48,6 +48,11 @@ pub type Router {
   claim every neighbor in @neighbors { neighbor.is_up or neighbor.heard is :nothing }
   claim every neighbor in @neighbors { neighbor.is_up or neighbor.told is none }
 
+  // **Lists hold.** A neighbor that's left off is never offered a route.
+  claim every neighbor in @neighbors {
+    if neighbor.is_left_off { neighbor.told is none }
+  }
+
   // While a choice stands, only a watched neighbor can displace it or lack the right offer.
   claim every index in @watched { index < @neighbors.size }
   claim if @announced is some(choice) { can_choose(self, choice) }
@@ -485,6 +490,9 @@ pub fn Router.announce(edit self, now: Millis) -> List<Update> {
   // Nobody gets two updates, or is told what it already knows.
   claim has_one_each(result)
   claim every update in result { update.route != (old @neighbors)[update.to].told }
+
+  // A neighbor that's left off gets no message at all, not even a withdrawal.
+  claim every update in result { not @neighbors[update.to].is_left_off }
 
   // **Nobody carries traffic for free.** A route that goes to a peer or a provider is the router's
   // own, or has a customer as its next hop.

@@ -84,7 +84,37 @@ pub fn Scenario.name_of(self, number: Number) -> Str {
 
 pub fn Scenario.settings(self) -> muting.Settings { @given_settings else muting.Settings {} }
 
+spec fn has_list(scenario: Scenario, block: addr.Net, network: NetworkId) -> Bool {
+  scenario.given_lists.get(block) is some(lists) and lists.by_network.has(network)
+}
+
+spec fn is_on_list(
+  scenario: Scenario,
+  block: addr.Net,
+  network: NetworkId,
+  neighbor: NetworkId,
+) -> Bool {
+  scenario.given_lists.get(block) is some(lists)
+    and lists.by_network.get(network) is some(list)
+    and list.has(neighbor)
+}
+
+pub spec fn is_left_off(
+  scenario: Scenario,
+  block: addr.Net,
+  network: NetworkId,
+  neighbor: NetworkId,
+) -> Bool {
+  has_list(scenario, block, network) and not is_on_list(scenario, block, network, neighbor)
+}
+
 pub fn Scenario.offer_lists(self, block: addr.Net) -> OfferLists {
+  claim every network: NetworkId {
+    every neighbor: NetworkId {
+      result.leaves_off(network, neighbor) == is_left_off(self, block, network, neighbor)
+    }
+  }
+
   @given_lists.get(block) else OfferLists {}
 }
 
@@ -103,6 +133,29 @@ spec fn adds_session(
     and added.role == role
 }
 
+// Whether this network's list for this block has gained just these neighbors, and every other list
+// is as it was.
+spec fn adds_to_list(
+  before: Scenario,
+  after: Scenario,
+  prefix: Str,
+  name: Str,
+  neighbors: [Str],
+) -> Bool {
+  every block: addr.Net {
+    every network: NetworkId {
+      is_named = addr.parse_net(prefix) == block and before.find(name) == network
+      has_list(after, block, network)
+          == (has_list(before, block, network) or (is_named and not neighbors.is_empty()))
+        and every neighbor: NetworkId {
+          is_on_list(after, block, network, neighbor)
+            == (is_on_list(before, block, network, neighbor)
+              or (is_named and any word in neighbors { before.find(word) == neighbor }))
+        }
+    }
+  }
+}
+
 fn Scenario.add(edit self, words: [Str]) {
   // A relationship is recorded the way round that it's written, and no other line makes one.
   claim if succeeds {
@@ -110,6 +163,15 @@ fn Scenario.add(edit self, words: [Str]) {
       ["customer", payer, "of", paid] => adds_session(old self, self, payer, :customer, paid)
       ["peer", first, "with", second] => adds_session(old self, self, first, :peer, second)
       else => @sessions == old @sessions
+    }
+  }
+
+  // An offer adds to the list that it names, and no other line changes one.
+  claim if succeeds {
+    match words {
+      ["offer", prefix, "from", network, "to", ..] =>
+        adds_to_list(old self, self, prefix, network, words[5..])
+      else => identical(@given_lists, old @given_lists)
     }
   }
 
@@ -185,13 +247,17 @@ fn Scenario.add_session(edit self, first_name: Str, second_name: Str, role: Role
 }
 
 fn Scenario.add_offer(edit self, prefix: Str, name: Str, neighbors: [Str]) {
+  claim if succeeds { adds_to_list(old self, self, prefix, name, neighbors) }
+
   block = parse_block(prefix)
   if not @owners.has(block) {
     fail Mistake { message: "no block {prefix} is listed above this line" }
   }
 
   network = @listed(name)
-  for neighbor in neighbors {
+  for done, neighbor in neighbors {
+    invariant adds_to_list(old self, self, prefix, name, neighbors[..done])
+
     _ = @listed_session(name, neighbor)
     id = @listed(neighbor)
     edit lists = @given_lists.get_or_insert(block, OfferLists {})

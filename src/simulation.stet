@@ -106,6 +106,9 @@ pub fn run(
   claim if succeeds { has_no_stray_link(result) }
   claim if succeeds { result.wires.items.size == scenario.sessions.size }
 
+  // **The listed offers.** A router leaves a neighbor off exactly if its list for this block does.
+  claim if succeeds { has_listed_offers(result, scenario, block) }
+
   // So a neighbor's number can always break a tie, as a true verdict needs.
   claim if succeeds { has_distinct_neighbors(result) }
 
@@ -152,6 +155,7 @@ fn Simulation.new(
   claim every id, session in scenario.sessions { is_connected(result, id, session) }
   claim has_no_stray_link(result)
   claim result.wires.items.size == scenario.sessions.size
+  claim has_listed_offers(result, scenario, block)
   claim has_distinct_neighbors(result)
   claim is_paired(result)
   claim has_matching_ends(result)
@@ -182,6 +186,7 @@ fn Simulation.new(
   for id: SessionId, session in scenario.sessions {
     invariant simulation.wires.items.size == Int(id)
     invariant has_listed_routers(simulation, scenario, block)
+    invariant has_listed_offers(simulation, scenario, block)
     invariant has_no_stray_link(simulation)
     invariant every done in 0..Int(id) { is_connected(simulation, done, scenario.sessions[done]) }
 
@@ -385,6 +390,9 @@ fn Simulation.restore_session(edit self, end: End) {
 }
 
 fn Simulation.send(edit self, from: NetworkId, update: Update) {
+  // **Lists hold.** Every message is sent here, and none goes to a neighbor that's left off.
+  proved require not is_left_off_at(self, End { network: from, neighbor: update.to })
+
   link = @link(End { network: from, neighbor: update.to })
   end = link.far_end
   var arrives = clock.after(@now, @wires[link.session].delay)
