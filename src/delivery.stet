@@ -83,6 +83,21 @@ spec fn is_left_off_at(simulation: Simulation, end: End) -> Bool {
     and neighbor.is_left_off
 }
 
+// Whether each router that a neighbor leaves off has no message, route, penalty or mute from it.
+spec fn spares_left_off(simulation: Simulation) -> Bool {
+  every node in simulation.nodes.items {
+    every index, link in node.links {
+      if is_left_off_at(simulation, link.far_end) {
+        link.inbox.is_empty()
+          and node.router.neighbors.get(index) is some(neighbor)
+          and neighbor.heard is :nothing
+          and neighbor.flaps.peak == 0
+          and not neighbor.flaps.was_muted
+      }
+    }
+  }
+}
+
 spec fn leaves_other_ends(changed: End, before: Simulation, after: Simulation) -> Bool {
   every end: End {
     if end != changed {

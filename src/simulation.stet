@@ -109,6 +109,9 @@ pub fn run(
   // **The listed offers.** A router leaves a neighbor off exactly if its list for this block does.
   claim if succeeds { has_listed_offers(result, scenario, block) }
 
+  // So wherever a run stops, a neighbor that's left off has nothing to lose or penalize.
+  claim if succeeds { spares_left_off(result) }
+
   // So a neighbor's number can always break a tie, as a true verdict needs.
   claim if succeeds { has_distinct_neighbors(result) }
 
@@ -162,6 +165,7 @@ fn Simulation.new(
   claim result.is_starting_up
   claim is_in_step(result)
   claim is_decided(result)
+  claim spares_left_off(result)
 
   owners = scenario.owners.get(block) else panic("the block is one of the scenario's")
   lists = scenario.offer_lists(block)
@@ -235,12 +239,13 @@ fn Simulation.next_moment(self, stop: Stop) -> Millis? {
 // of messages could double at every level of providers.
 fn Simulation.play_moment(edit self) {
   proved require is_paired(self) and is_in_step(self) and is_decided(self)
-  proved require has_matching_ends(self)
+  proved require has_matching_ends(self) and spares_left_off(self)
+  claim if succeeds { spares_left_off(self) }
   claim if succeeds { is_in_step(self) and is_decided(self) }
   claim has_matching_ends(self)
 
   while @take_due_action() is some(action) {
-    invariant is_consistent(self)
+    invariant is_consistent(self) and spares_left_off(self)
 
     match action {
       :review_mute(end) => @review_mute(end)
@@ -251,7 +256,7 @@ fn Simulation.play_moment(edit self) {
 
   deciding = replace(edit @undecided, Set())
   for network in deciding {
-    invariant is_paired(self) and is_in_step(self)
+    invariant is_paired(self) and is_in_step(self) and spares_left_off(self)
     invariant every other: NetworkId {
       if @nodes.get(other) is some(node) {
         _rest.has(other) or router.offers_only_what_it_has(node.router)
@@ -271,6 +276,7 @@ fn Simulation.play_moment(edit self) {
 fn Simulation.announce(edit self, network: NetworkId) {
   proved require is_paired(self) and is_in_step(self)
   claim if succeeds { is_in_step(self) }
+  claim if spares_left_off(old self) { spares_left_off(self) }
   claim router.offers_only_what_it_has(@nodes[network].router)
   claim every id, before in old @nodes.items {
     id == Int(network) or @nodes.items[id].router == before.router
@@ -314,6 +320,7 @@ fn Simulation.perform(edit self, step: Step) {
   proved require is_consistent(self) and has_matching_ends(self)
   claim is_consistent(self)
   claim has_matching_ends(self)
+  claim if spares_left_off(old self) { spares_left_off(self) }
 
   // A drop or a restore takes effect at both ends of its session, and at no other.
   claim every end: End {
@@ -409,6 +416,7 @@ fn Simulation.deliver(edit self, end: End) {
   proved require is_consistent(self)
   claim is_consistent(self)
   claim if not @is_starting_up { is_charged_in_full(end, old self, self) }
+  claim if spares_left_off(old self) { spares_left_off(self) }
 
   message = @link(end).inbox.first() else return
   if message.arrives > @now { return }
@@ -447,6 +455,7 @@ fn Simulation.schedule_review(edit self, end: End) {
 fn Simulation.review_mute(edit self, end: End) {
   proved require is_consistent(self)
   claim is_consistent(self)
+  claim if spares_left_off(old self) { spares_left_off(self) }
 
   if @is_muted(end) {
     @schedule_review(end)
