@@ -1,9 +1,7 @@
 # Notes
 
 ## Open questions about the spec
-- **May an `offer` list send a peer's or provider's route to a peer or a provider?** The ticket says that a network offers its route "to the neighbors on the list", but rule 1 forbids that one case. For now rule 1 wins, so a list only ever takes neighbors away. The line is accepted, since that neighbor still gets any customer's route, and `explain` gives the usual reason, that only customers get it.
-
-The owner has decided these:
+None is open. The owner has decided these:
 
 - **How are routes ranked?** A network's own block comes first. Then a customer's route beats a peer's, which beats a provider's. Then the shorter path wins, and then the neighbor with the lower number.
 - **What is a flap, and what does it cost?** Losing a neighbor's route costs 1000, and a change of its path costs 500. A route is muted above 2000 and reused below 750. The penalty halves every 15 minutes, and stops at 12000. These are the figures that routers commonly ship with, and a scenario can set each one.
@@ -15,6 +13,9 @@ The owner has decided these:
 - **Does `log` have a row for a flap that adds nothing?** No. It prints a penalty only when it rises, so not for a flap that finds it exactly at the ceiling.
 - **May the two slow cases that README.md names for a network with many neighbors stay?** Yes.
 - **May `outages` be slow on a very long chain whose sessions all flap?** Yes. README.md gives the case.
+- **May an `offer` list send a peer's or provider's route to a peer or a provider?** No. Rule 1 stands, and a list only takes neighbors away. A line that names a peer or a provider is still accepted.
+- **May a hub be slow if it has muted many of its best routes, and not just all of them?** Yes.
+- **May a very deep hierarchy with uneven delays be slow?** Yes, even with muting on and no failure.
 
 ## Rules that must always hold
 1. Nobody carries traffic for free: a route learned from a peer or provider is offered only to customers.
