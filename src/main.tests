@@ -1,6 +1,7 @@
 // These tests run the real main on a simulated machine.
 import random
 import server/scenarios { CommandResult, run_command, start_command }
+import ./nesting
 import ./ticking
 import ./tracing
 import ./worlds
@@ -799,7 +800,35 @@ test "the note names the narrowest wider block of the same family, whoever owns 
   })
 }
 
-test "a block's report is the same as if it were the only block" (seed: u64) with scenarios {
+test "outages alone gives a block a note, exactly if a wider one holds all of its addresses" (
+  seed: u64,
+) with scenarios {
+  var rng = random.new(seed)
+  prefixes = nesting.random_prefixes(edit rng)
+  blocks = prefixes.map(prefix => "block {prefix} at {1 + rng.below(2)}\n")
+  input = "network 1\nnetwork 2\n{blocks.join("")}"
+  headings = prefixes.map(prefix => ["{prefix} at 0s"] + nesting.notes(prefix, prefixes))
+  chosen = rng.below(prefixes.size)
+  with_tool(() => {
+    expect headings_of("outages -", input) == headings
+    expect headings_of("outages - -b {prefixes[chosen]}", input) == [headings[chosen]]
+    for command in ["show", "explain", "log"] {
+      expect headings_of("{command} -", input) == headings.map(lines => copy lines[..1])
+    }
+  })
+}
+
+// Each block's heading, with the lines between it and the next blank one.
+fn headings_of(command: Str, input: Str) -> List<List<Text>> {
+  outcome = run_command(command, input: input)
+  expect outcome.exit_code == 0 and outcome.stderr == ""
+  paragraphs = worlds.squeezed_lines(outcome.stdout).split_where(line => line.is_empty())
+  paragraphs.filter_map(lines => if (try lines.first()).has('/') { copy lines } else { none })
+}
+
+test "a block's report is the same as if it were the only block, but for a wider block's note" (
+  seed: u64,
+) with scenarios {
   var rng = random.new(seed)
   world = worlds.random_world(edit rng)
   steps = world.random_script(edit rng).text()
@@ -809,8 +838,16 @@ test "a block's report is the same as if it were the only block" (seed: u64) wit
     for block in world.blocks {
       alone =
         run_command("{command} -", input: worlds.World { ..world, blocks: [block] }.text() + steps)
-      expect run_command("{command} - -b {block.prefix}", input: world.text() + steps) == alone
-      reports.push(alone.stdout)
+      var report = alone.stdout
+      if command == "outages" {
+        for note in nesting.notes(block.prefix, world.prefixes()) {
+          report.insert(report.find_bytes("\n\n") else panic("it has a heading"), "\n{note}")
+        }
+      }
+
+      expect run_command("{command} - -b {block.prefix}", input: world.text() + steps)
+        == CommandResult { ..alone, stdout: report }
+      reports.push(report)
     }
 
     expect run_command("{command} -", input: world.text() + steps)

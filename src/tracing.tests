@@ -1,5 +1,6 @@
 // A slow model of what becomes of traffic. It follows it hop by hop through the ticking model, and
 // finds a cause by listing every chain to an owner. It calls none of the program's code.
+import ./nesting
 import ./simulation { Stop }
 import ./ticking { Model }
 import ./worlds { Block, Script, World, time_words }
@@ -135,7 +136,9 @@ pub fn report(
     }
   }
 
-  var lines: List<Text> = ["{block.prefix} at {time_words(histories[0].size - 1)}", ""]
+  var lines: List<Text> = ["{block.prefix} at {time_words(histories[0].size - 1)}"]
+  lines.append(nesting.notes(block.prefix, world.prefixes()))
+  lines.push("")
   lines.append(summary_lines(networks, lost))
   if not rows.is_empty() { lines.push("") }
   lines + rows

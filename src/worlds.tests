@@ -71,6 +71,8 @@ pub fn Block.keeps_to_lists(self, path: [u32]) -> Bool {
 
 pub fn World.random_block(self, edit rng: random.Rng) -> Block { @blocks[rng.below(@blocks.size)] }
 
+pub fn World.prefixes(self) -> List<Text> { @blocks.map(listed => listed.prefix) }
+
 pub fn World.text(self) -> Text {
   var text = ""
   for number in @numbers { text.add("network {number}\n") }
