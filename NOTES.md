@@ -32,6 +32,7 @@ None is open. The owner has decided these:
 12. `outages -n` gives a network the same rows as it has without `-n`, and keeps no other network's.
 13. A network never offers a block to a neighbor that its list leaves off. That neighbor gets no message from it about the block, and so has no route from it to lose or penalize.
 14. A block with no list keeps its answers and its speed, whatever lists other blocks have.
+15. `outages` gives a block the note on a wider block exactly if the scenario has one, of the same family, that holds all of its addresses. The note names the narrowest. No other report has it.
 
 ## Other rules that a user would notice
 - A router hears everything that reaches it at one moment before it decides. Within a moment, mutes end first, then the script's steps run in the order of their lines, and then messages arrive. Messages with a delay of 0 arrive in a further round of the same moment, and routers decide again after each round.
@@ -46,5 +47,6 @@ None is open. The owner has decided these:
 - `outages` sees nothing that's undone within a moment. Traffic that's lost and back in the same moment has no row, and traffic that arrives only between two of its rounds hasn't arrived.
 - While routes are changing, traffic may arrive along a chain that the policy wouldn't allow. Its sender isn't out.
 - A network that the first spread hasn't reached when `--at` stops the run has a `never arrived` row.
-- Blocks don't affect each other, even if they overlap. Each is simulated and reported alone, with its own stopping time.
+- Blocks don't affect each other's routes or rows, even if they overlap. Each is simulated alone, with its own stopping time.
+- A block that's written like `::ffff:192.0.2.0/120` is an IPv6 block. So `::/0` covers it, and it neither covers an IPv4 block nor is covered by one.
 - The clock counts whole milliseconds, and ends after about 35,000 years.

@@ -80,13 +80,14 @@ fn run(command: Command) {
   networks = selected_networks(listed, options)
   logged: [NetworkId] = if command is :log(..) { networks } else { [] }
   tracked: [NetworkId] = if command is :outages(..) { networks } else { [] }
+  covering = if command is :outages(..) { listed.covering_blocks() } else { Map() }
   for index, block in selected_blocks(listed, options) {
     outcome = simulation.run(listed, block, stop, logged, tracked) catch _ {
       fail Failure.bad_input("{block} needs more time than the clock's 35,000 years")
     }
 
     if index > 0 { print("\n") }
-    print("{block} at {clock.text(outcome.now)}\n")
+    print(report.heading(block, outcome, covering.get(block)))
     match command {
       :log(..) => print("\n{journal.text(listed, outcome.entries)}")
       :show(..) => print("\n{report.route_table(listed, outcome, networks)}")

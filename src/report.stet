@@ -1,8 +1,21 @@
 // Words for the state that a simulation ended in.
+import addr
 import unicode
+import ./clock
 import ./route { Route }
 import ./scenario { NetworkId, Scenario }
 import ./simulation { Simulation }
+
+// A block's heading, with any notes on how its report could mislead.
+pub fn heading(block: addr.Net, simulation: Simulation, covering: addr.Net?) -> Text {
+  var text = "{block} at {clock.text(simulation.now)}\n"
+  if covering is some(wider) {
+    text.add("note: {wider} also covers these addresses, ")
+    text.add("and may carry traffic that's counted as lost here\n")
+  }
+
+  text
+}
 
 // A row for each of these networks, with the route that it uses.
 pub fn route_table(scenario: Scenario, simulation: Simulation, networks: [NetworkId]) -> Text {

@@ -84,6 +84,23 @@ pub fn Scenario.name_of(self, number: Number) -> Str {
 
 pub fn Scenario.settings(self) -> muting.Settings { @given_settings else muting.Settings {} }
 
+// For each block that lies inside a wider one, the narrowest that it lies inside.
+pub fn Scenario.covering_blocks(self) -> Map<addr.Net, addr.Net> {
+  // In this order, a block is followed by all those that lie inside it.
+  var blocks = @owners.keys()
+  blocks.sort_with((a, b) => a.is_before(b))
+
+  var covering = Map<addr.Net, addr.Net>()
+  var nest = List<addr.Net>()  // the latest block and all that it lies inside, widest first
+  for block in blocks {
+    while nest.last() is some(outer) and not outer.contains_net(block) { _ = nest.pop() }
+    if nest.last() is some(outer) { covering[block] = outer }
+    nest.push(block)
+  }
+
+  covering
+}
+
 spec fn has_list(scenario: Scenario, block: addr.Net, network: NetworkId) -> Bool {
   scenario.given_lists.get(block) is some(lists) and lists.by_network.has(network)
 }

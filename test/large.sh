@@ -46,6 +46,20 @@ grep -Ev 'drop|restore' wide > calm
 [ "$(grep -c '^  won' out)" = 19999 ]
 echo "muting off" | cat calm - | "$PROGRAM" explain - | cmp out -
 
+# 200,000 blocks in no order, inside a nest of blocks of every length up to 100.
+awk 'BEGIN {
+  print "network 1"
+  for (i = 0; i < 200000; i++) {
+    host = i * 7919 % 200000
+    printf "block ::%x:%x/128 at 1\n", host / 65536, host % 65536
+  }
+  for (bits = 0; bits <= 100; bits++) print "block ::/" bits, "at 1"
+}' > nested
+
+timeout 60 "$PROGRAM" outages nested > out
+[ "$(grep -c '^note: ::/100 also covers' out)" = 200000 ]
+[ "$(grep -c '^note' out)" = 200100 ]
+
 # 60 levels of two providers each give 2^60 paths, which must not all be tried after a failure.
 awk 'BEGIN {
   for (i = 1; i <= 123; i++) print "network", i
