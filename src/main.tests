@@ -267,6 +267,7 @@ test "from the moment of a drop anywhere, the rest of the first spread costs" wi
     outcome = run_command("log - -n 30", input: uneven_spread("at 60ms drop 40 20"))
     expect outcome == printed("""
       192.0.2.0/24 at 120ms
+      note: starting up ended at 60ms, while this block's first spread was still under way
 
       30ms  30  is offered 20 > 6 > 10
       30ms  30  now uses 30 > 20 > 6 > 10
@@ -284,6 +285,83 @@ test "from the moment of a drop anywhere, the rest of the first spread costs" wi
       80ms  30  is offered 20 > 1 > 10
       80ms  30  puts 20's penalty at 1499
       80ms  30  now uses 30 > 20 > 1 > 10
+      """)
+  })
+}
+
+// At 15ms the /24 is on its way to ash, and the /25 has finished spreading.
+const early_drop: Str = """
+  network 1 farm
+  network 2 elm
+  network 3 ash
+  network 4 oak
+  network 5 yew
+  customer farm of elm
+  customer elm of ash
+  peer oak with yew
+  block 192.0.2.0/24 at farm
+  block 192.0.2.0/25 at oak
+  at 5ms restore oak yew
+  at 15ms drop oak yew
+  at 16ms restore oak yew
+  """
+
+test "a block that was still spreading when starting up ended has a note" with scenarios {
+  with_tool(() => {
+    expect run_command("show -", input: early_drop) == printed("""
+      192.0.2.0/24 at 30ms
+      note: starting up ended at 15ms, while this block's first spread was still under way
+
+      farm  own block     farm
+      elm   via customer  elm > farm
+      ash   via customer  ash > elm > farm
+      oak   no route
+      yew   no route
+
+      192.0.2.0/25 at 26ms
+
+      farm  no route
+      elm   no route
+      ash   no route
+      oak   own block  oak
+      yew   via peer   yew > oak
+      """)
+  })
+}
+
+test "there's no note on starting up if --at stops the run before it ends" with scenarios {
+  with_tool(() => {
+    expect run_command("log - -n ash --at 14ms", input: early_drop) == printed("""
+      192.0.2.0/24 at 14ms
+
+      5ms  *  the session between oak and yew is already up
+
+      192.0.2.0/25 at 14ms
+
+      5ms  *  the session between oak and yew is already up
+      """)
+  })
+}
+
+test "a message that the step loses as it's due counts, and that note comes first" with scenarios {
+  input = """
+    network 1 farm
+    network 2 elm
+    customer farm of elm
+    block 192.0.2.0/24 at farm
+    block 192.0.2.0/25 at farm
+    at 10ms drop farm elm
+    at 1s restore farm elm
+    muting off
+    """
+
+  with_tool(() => {
+    expect run_command("outages - -b 192.0.2.0/25", input: input) == printed("""
+      192.0.2.0/25 at 1.02s
+      note: starting up ended at 10ms, while this block's first spread was still under way
+      note: 192.0.2.0/24 also covers these addresses, and may carry traffic that's counted as lost here
+
+      networks that lost traffic: 0 of 2
       """)
   })
 }
