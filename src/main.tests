@@ -410,7 +410,7 @@ test "show gives each block the ticking model's routes and stopping time" (seed:
   for block in world.blocks {
     model = ticking.run(world, block, script, stop)
     if not expected.is_empty() { expected.push("") }
-    expected.push("{block.prefix} at {worlds.time_words(model.now)}")
+    expected.append(model.heading())
     expected.push("")
     for network in world.numbers { expected.push(expected_row(model, network)) }
   }
@@ -419,6 +419,36 @@ test "show gives each block the ticking model's routes and stopping time" (seed:
     outcome = run_command("show - {option}", input: world.text() + script.text())
     expect outcome.exit_code == 0 and outcome.stderr == ""
     expect worlds.squeezed_lines(outcome.stdout) == expected
+  })
+}
+
+test "every report notes an early end of starting up exactly when the ticking model does" (
+  seed: u64,
+) with scenarios {
+  var rng = random.new(seed)
+  world = worlds.random_world(edit rng)
+  script = world.random_script(edit rng).with_short_mutes()
+  ending = script.end_of_starting_up() else 1
+  ways = [
+    random_stop(edit rng, script),
+    ("--at {ending - 1}ms", :at(ending - 1)),
+    ("--at {ending}ms", :at(ending)),
+  ]
+
+  narrowing = if rng.chance(0.5) { "-n {world.numbers[0]}" } else { "" }
+  input = world.text() + script.text()
+  with_tool(() => {
+    for (option, stop) in ways {
+      headings = world.blocks.map(block => ticking.run(world, block, script, stop).heading())
+      for command in ["show", "explain", "log"] {
+        expect headings_of("{command} - {option} {narrowing}", input) == headings
+      }
+
+      expect headings_of("outages - {option} {narrowing}", input) == List.filled_by(
+        headings.size,
+        i => headings[i] + nesting.notes(world.blocks[i].prefix, world.prefixes()),
+      )
+    }
   })
 }
 

@@ -66,6 +66,7 @@ pub type Model {
   channels: Map<(u32, u32), Channel> = Map(),  // by sender and receiver
   announced: Map<u32, List<u32>> = Map(),
   pub readonly diary: Diary = Diary {},
+  notes: List<Text> = [],  // those that every report has under its heading
 }
 
 // The run at the end of its first moment.
@@ -96,8 +97,15 @@ pub fn Model.snapshot(self) -> Snapshot {
   Snapshot { paths: @paths(), muted }
 }
 
+fn Model.has_letters(self) -> Bool {
+  @channels.any((_, channel) => not channel.letters.is_empty())
+}
+
+// What `show`, `explain` and `log` have above their first blank line.
+pub fn Model.heading(self) -> List<Text> { ["{@block.prefix} at {time_words(@now)}"] + @notes }
+
 pub fn Model.has_reached(self, stop: Stop) -> Bool {
-  is_quiet = @now >= @script.end and @channels.all((_, channel) => channel.letters.is_empty())
+  is_quiet = @now >= @script.end and not @has_letters()
   match stop {
     :at(moment) => @now == moment
     :when_quiet => is_quiet
@@ -106,6 +114,13 @@ pub fn Model.has_reached(self, stop: Stop) -> Bool {
 }
 
 fn Model.play(edit self) {
+  if @script.end_of_starting_up() == @now and @has_letters() {
+    @notes.push(
+      "note: starting up ended at {time_words(@now)}, "
+        + "while this block's first spread was still under way"
+    )
+  }
+
   @end_mutes()
   @follow_script()
   loop {

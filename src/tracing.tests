@@ -136,7 +136,7 @@ pub fn report(
     }
   }
 
-  var lines: List<Text> = ["{block.prefix} at {time_words(histories[0].size - 1)}"]
+  var lines = ticking.run(world, block, script, stop).heading()
   lines.append(nesting.notes(block.prefix, world.prefixes()))
   lines.push("")
   lines.append(summary_lines(networks, lost))
