@@ -5,7 +5,7 @@ None is open. The owner has decided these:
 
 - **How are routes ranked?** A network's own block comes first. Then a customer's route beats a peer's, which beats a provider's. Then the shorter path wins, and then the neighbor with the lower number.
 - **What is a flap, and what does it cost?** Losing a neighbor's route costs 1000, and a change of its path costs 500. A route is muted above 2000 and reused below 750. The penalty halves every 15 minutes, and stops at 12000. These are the figures that routers commonly ship with, and a scenario can set each one.
-- **Does the first spread of routes count as flapping?** Not while the run is starting up (rules 7 and 8). Any of it that's still under way after that does.
+- **Does the first spread of routes count as flapping?** Not while the run is starting up (rules 7 and 8). Any of it that's still under way after that does, and the reports say so (rule 16).
 - **Which moment is explained?** The first one after the script at which no message is on its way, so that the mutes which the script caused still show. Options choose another.
 - **May customers form a ring, where each pays the next?** Yes. Routes still settle under this ranking, so it isn't refused.
 - **What may a network be named?** Any printable word that isn't just digits, even `*` or `-`, which the reports also use as marks.
@@ -33,6 +33,7 @@ None is open. The owner has decided these:
 13. A network never offers a block to a neighbor that its list leaves off. That neighbor gets no message from it about the block, and so has no route from it to lose or penalize.
 14. A block with no list keeps its answers and its speed, whatever lists other blocks have.
 15. `outages` gives a block the note on a wider block exactly if the scenario has one, of the same family, that holds all of its addresses. The note names the narrowest. No other report has it.
+16. Every report gives a block the note on starting up exactly if the run got to the step that ends starting up, and a message about the block was on its way just before that step. The muting settings and `-n` make no difference.
 
 ## Other rules that a user would notice
 - A router hears everything that reaches it at one moment before it decides. Within a moment, mutes end first, then the script's steps run in the order of their lines, and then messages arrive. Messages with a delay of 0 arrive in a further round of the same moment, and routers decide again after each round.

@@ -653,6 +653,7 @@ test "traffic hasn't arrived just because its sender once had a route" with scen
   with_tool(() => {
     expect run_command("outages - -n ash", input: input) == printed("""
       192.0.2.0/24 at 25ms
+      note: starting up ended at 15ms, while this block's first spread was still under way
 
       networks that lost traffic: 0 of 1
 

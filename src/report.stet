@@ -9,6 +9,11 @@ import ./simulation { Simulation }
 // A block's heading, with any notes on how its report could mislead.
 pub fn heading(block: addr.Net, simulation: Simulation, covering: addr.Net?) -> Text {
   var text = "{block} at {clock.text(simulation.now)}\n"
+  if simulation.early_end is some(time) {
+    text.add("note: starting up ended at {clock.text(time)}, ")
+    text.add("while this block's first spread was still under way\n")
+  }
+
   if covering is some(wider) {
     text.add("note: {wider} also covers these addresses, ")
     text.add("and may carry traffic that's counted as lost here\n")

@@ -64,6 +64,9 @@ pub type Simulation {
   logged: Set<NetworkId>,     // the networks that `entries` is about, if any
   pub readonly entries: List<Entry> = [],
   pub readonly tracker: Tracker?,  // only if some network's traffic is tracked
+
+  // When starting up ended, if a message was still on its way then.
+  pub readonly early_end: Millis? = none,
 }
   // Once the sessions are connected, nothing that happens in a run changes who is what to whom.
   claim every method except [connect, introduce, link] { has_same_wiring(old self, self) }
@@ -347,7 +350,11 @@ fn Simulation.perform(edit self, step: Step) {
 
   @steps_left -= 1
   flips = @flips_session(step)
-  if flips and step.time > 0 { @is_starting_up = false }
+  if @is_starting_up and flips and step.time > 0 {
+    @is_starting_up = false
+    if @in_flight > 0 { @early_end = step.time }
+  }
+
   if @is_logged(step) { @record(:step(step, flips)) }
   [first, second] = @wires[step.session].ends
   match step.change {
