@@ -819,6 +819,74 @@ test "a neighbor that's left off gets no message, even when its session comes ba
   })
 }
 
+test "explain gives the neighbors of a hub that never hears of the block their reason"
+    with scenarios {
+  input = """
+    network 1 hub
+    network 2 farm
+    network 3 elm
+    network 4
+    network 5
+    block 192.0.2.0/24 at farm
+    customer farm of hub
+    customer farm of elm
+    customer 4 of hub
+    customer 5 of hub
+    offer 192.0.2.0/24 from farm to elm
+    """
+
+  with_tool(() => {
+    expect run_command("explain -", input: input) == printed("""
+      192.0.2.0/24 at 20ms
+
+      hub has no route
+        none  customer farm  -  it leaves hub off its list for this block
+        none  customer 4     -  it has no route to offer
+        none  customer 5     -  it has no route to offer
+
+      farm owns the block
+        loop  provider elm  elm > farm  rejected, as it already contains farm
+        none  provider hub  -           it has no route to offer
+
+      elm uses elm > farm
+        won  customer farm  farm  the only usable route
+
+      4 has no route
+        none  provider hub  -  it has no route to offer
+
+      5 has no route
+        none  provider hub  -  it has no route to offer
+      """)
+  })
+}
+
+test "explain goes by a neighbor's latest route, after it has fallen back on a peer"
+    with scenarios {
+  input = """
+    network 1 farm
+    network 2 elm
+    network 3 ash
+    network 4 top
+    block 192.0.2.0/24 at farm
+    customer farm of elm
+    customer farm of ash
+    peer elm with ash
+    customer elm of top
+    offer 192.0.2.0/24 from elm to top
+    at 1m drop farm elm
+    """
+
+  with_tool(() => {
+    expect run_command("explain - -n top", input: input) == printed("""
+      192.0.2.0/24 at 1m0.02s
+
+      top has no route
+        none  customer elm  -  its route is from its peer ash, so only its customers get it
+                               penalty 999
+      """)
+  })
+}
+
 test "a wrong offer is refused, naming the network or block at fault" with scenarios {
   with_tool(() => {
     expect run_command("show -", input: "{two_uplinks}offer 192.0.2.0/24 from farm to elm oak\n")
