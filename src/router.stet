@@ -124,7 +124,8 @@ pub fn Router.new(number: Number, owns_block: Bool, settings: Settings) -> Route
   claim result.number == number and result.owns_block == owns_block and result.settings == settings
   claim result.neighbors.is_empty()
 
-  Router { number, owns_block, settings }
+  // A router that never gets any news never announces, so it begins with that choice made.
+  Router { number, owns_block, settings, announced: if owns_block { none } else { :no_route } }
 }
 
 // Returns the new neighbor's index.
@@ -137,7 +138,7 @@ pub fn Router.add_neighbor(
   claim result == (old @neighbors).size
   claim @neighbors == old @neighbors + [Neighbor { number, role, is_left_off }]
 
-  @announced = none
+  if @announced != :no_route { @announced = none }
   @neighbors.push(Neighbor { number, role, is_left_off })
   @neighbors.size - 1
 }
