@@ -105,6 +105,28 @@ test "explain says why the shortest route lost" with scenarios {
   })
 }
 
+test "a hub that regains its routes worst first ends up with the best" with scenarios {
+  var input = "network 1\n"
+  for peer in 2..=4 {
+    input.add("network {peer}\npeer {peer} with 1\nblock 192.0.2.0/24 at {peer}\n")
+    input.add("at 1s drop 1 {peer}\nat {6 - peer}s restore 1 {peer}\n")
+  }
+
+  with_tool(() => {
+    expect run_command("explain - -n 1", input: input) == printed("""
+      192.0.2.0/24 at 4.01s
+
+      1 uses 1 > 2
+        won   peer 2  2  the lowest number among the shortest usable routes from a peer
+                         penalty 997
+        lost  peer 3  3  a tie, which goes to the lower number: 2 before 3
+                         penalty 997
+        lost  peer 4  4  a tie, which goes to the lower number: 2 before 4
+                         penalty 997
+      """)
+  })
+}
+
 test "explain says when a mute will end" with scenarios {
   with_tool(() => {
     expect run_command("explain flapping.txt -n elm") == printed("""
