@@ -33,6 +33,7 @@ pub type Router {
   // These let a router with thousands of neighbors look at just the few that matter.
   announced: Choice? = none,   // its last choice, until there's news from the neighbor it chose
   watched: Set<Size> = Set(),  // the neighbors with news since then, or a better route that's muted
+  offered: Set<Size> = Set(),  // the neighbors that it has offered a route, and not withdrawn it
 }
   // **No circles.** A router never holds a usable path that contains its own number.
   claim every neighbor in @neighbors {
@@ -52,6 +53,9 @@ pub type Router {
   claim every neighbor in @neighbors {
     if neighbor.is_left_off { neighbor.told is none }
   }
+
+  claim every index in @offered { index < @neighbors.size }
+  claim every index, neighbor in @neighbors { @offered.has(index) == (neighbor.told is not none) }
 
   // While a choice stands, only a watched neighbor can displace it or lack the right offer.
   claim every index in @watched { index < @neighbors.size }
@@ -235,6 +239,7 @@ pub fn Router.drop_session(edit self, index: Size, now: Millis, is_starting_up: 
   claim changes_only(index, old self, self)
 
   @watch(index)
+  _ = @offered.swap_remove(index)
   edit neighbor = @neighbors[index]
   neighbor.hear(:nothing, @settings, now, is_starting_up)
   neighbor.told = none
@@ -245,7 +250,7 @@ pub fn Router.restore_session(edit self, index: Size) {
   claim @neighbors[index] == Neighbor { ..(old @neighbors)[index], is_up: true }
   claim changes_only(index, old self, self)
 
-  @watch(index)
+  _ = @watched.add(index)
   @neighbors[index].is_up = true
 }
 
@@ -309,33 +314,28 @@ pub fn Router.choose(self, now: Millis) -> Choice {
   }
 
   if @owns_block { return :own_block }
-  if @announced is some(choice) and @is_still_best(choice, now) { return choice }
-
-  var best: (Size, Merit)? = none
-  for index, neighbor in @neighbors {
-    invariant if best is some((at, leader)) { at < index and @merit(@neighbors[at], now) == leader }
-
-    // No usable route so far beats the leader. That carries over because the ranking is transitive.
-    invariant every rival in @neighbors[..index] {
-      if @merit(rival, now) is some(merit) {
-        best is some((_, leader)) and not policy.is_better(merit, leader)
-      }
-    }
-
-    merit = @merit(neighbor, now) else continue
-    if best is some((_, leader)) and not policy.beats(merit, leader) { continue }
-    best = (index, merit)
+  if @announced is some(choice) and @is_usable(choice, now) {
+    return @best_of(choice, @watched.keys(), now)
   }
 
-  if best is some((index, _)) { :via(index) } else { :no_route }
+  @best_of(:no_route, @everyone(), now)
 }
 
-fn Router.is_still_best(self, choice: Choice, now: Millis) -> Bool {
-  if choice is :via(index) and @is_muted(@neighbors[index], now) { return false }
-  @watched.all(index => {
+fn Router.is_usable(self, choice: Choice, now: Millis) -> Bool {
+  not (choice is :via(index) and @is_muted(@neighbors[index], now))
+}
+
+fn Router.everyone(self) -> List<Size> { List.filled_by(@neighbors.size, index => index) }
+
+// The best of this choice and these neighbors' usable routes.
+fn Router.best_of(self, first: Choice, rivals: [Size], now: Millis) -> Choice {
+  var best = first
+  for index in rivals {
     rival = @neighbors[index]
-    not @is_threatened_by(rival, choice) or @is_muted(rival, now)
-  })
+    if @is_threatened_by(rival, best) and not @is_muted(rival, now) { best = :via(index) }
+  }
+
+  best
 }
 
 fn Router.is_threatened_by(self, rival: Neighbor, choice: Choice) -> Bool {
@@ -410,7 +410,19 @@ fn Router.in_doubt(self, choice: Choice) -> List<Size> {
   }
 
   if @announced == choice { return @watched.keys().sorted() }
-  List.filled_by(@neighbors.size, index => index)
+  if not @is_like_but_better(choice) { return @everyone() }
+
+  // A `union` would copy `offered`, which costs as much as the most that it has ever held.
+  (@offered.keys() + @watched.difference(@offered).keys()).sorted()
+}
+
+// Whether this route beats the announced one and is from a neighbor in the same role, so that it's
+// offered to the same neighbors.
+fn Router.is_like_but_better(self, choice: Choice) -> Bool {
+  choice is :via(index)
+    and @announced is some(:via(former))
+    and @neighbors[index].role == @neighbors[former].role
+    and @is_threatened_by(@neighbors[index], :via(former))
 }
 
 fn Router.updates_for(self, choice: Choice, recipients: [Size]) -> List<Update> {
@@ -522,6 +534,8 @@ pub fn Router.announce(edit self, now: Millis) -> List<Update> {
       @neighbors[index].told == before.told or any sent in updates { sent.to == index }
     }
 
+    if @neighbors[update.to].told is none { _ = @offered.add(update.to) }
+    if update.route is none { _ = @offered.swap_remove(update.to) }
     @neighbors[update.to].told = update.route
   }
 
