@@ -314,14 +314,14 @@ pub fn Router.choose(self, now: Millis) -> Choice {
   }
 
   if @owns_block { return :own_block }
-  if @announced is some(choice) and @is_usable(choice, now) {
+  if @announced is some(choice) and @may_choose(choice, now) {
     return @best_of(choice, @watched.keys(), now)
   }
 
   @best_of(:no_route, @everyone(), now)
 }
 
-fn Router.is_usable(self, choice: Choice, now: Millis) -> Bool {
+fn Router.may_choose(self, choice: Choice, now: Millis) -> Bool {
   not (choice is :via(index) and @is_muted(@neighbors[index], now))
 }
 
@@ -329,8 +329,26 @@ fn Router.everyone(self) -> List<Size> { List.filled_by(@neighbors.size, index =
 
 // The best of this choice and these neighbors' usable routes.
 fn Router.best_of(self, first: Choice, rivals: [Size], now: Millis) -> Choice {
+  proved require can_choose(self, first) and @may_choose(first, now)
+  proved require every index in rivals { index < @neighbors.size }
+  claim can_choose(self, result) and @may_choose(result, now)
+  claim every index, rival in @neighbors {
+    if is_usable(self, rival, now) and is_threat(self, rival, result) {
+      is_threat(self, rival, first) and not rivals.has(index)
+    }
+  }
+
   var best = first
-  for index in rivals {
+  for done, index in rivals {
+    invariant can_choose(self, best) and @may_choose(best, now)
+
+    // A route that beats the best so far beats each earlier one, as the ranking is transitive.
+    invariant every other, rival in @neighbors {
+      if is_usable(self, rival, now) and is_threat(self, rival, best) {
+        is_threat(self, rival, first) and not rivals[..done].has(other)
+      }
+    }
+
     rival = @neighbors[index]
     if @is_threatened_by(rival, best) and not @is_muted(rival, now) { best = :via(index) }
   }
