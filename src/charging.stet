@@ -20,6 +20,39 @@ spec fn is_charged_in_full(end: End, before: Simulation, after: Simulation) -> B
   )
 }
 
+// Whether this end is charged for any flap, and every other network's router is as it was.
+spec fn charges_only(end: End, before: Simulation, after: Simulation) -> Bool {
+  opaque
+  (before.is_starting_up or is_charged_in_full(end, before, after))
+    and every id, node in before.nodes.items {
+      id == Int(end.network)
+        or (after.nodes.items.get(id) is some(same) and identical(same.router, node.router))
+    }
+}
+
+// A step changes one end of its session, and then the other.
+proof fn charges_add_up(
+  before: Simulation,
+  between: Simulation,
+  after: Simulation,
+  session: SessionId,
+) {
+  require is_paired(before), has_same_wiring(before, between), has_same_wiring(between, after)
+  require between.now == before.now and between.is_starting_up == before.is_starting_up
+  require charges_only(before.wires[session].ends[0], before, between)
+  require charges_only(before.wires[session].ends[1], between, after)
+  claim before.is_starting_up
+    or every end in before.wires[session].ends { is_charged_in_full(end, before, after) }
+}
+
+spec fn records_no_step(before: Simulation, after: Simulation) -> Bool {
+  every index, entry in after.entries {
+    if entry.happening is :step(..) {
+      before.entries.get(index) is some(earlier) and identical(earlier, entry)
+    }
+  }
+}
+
 // Whether this session has gone down or come up between the two states.
 spec fn has_flipped(session: SessionId, before: Simulation, after: Simulation) -> Bool {
   before.wires.get(session) is some(wire)

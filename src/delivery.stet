@@ -71,6 +71,17 @@ spec fn has_all_arrived(simulation: Simulation) -> Bool {
   }
 }
 
+spec fn counts_messages(simulation: Simulation) -> Bool {
+  opaque
+  simulation.in_flight == simulation.nodes.items.sum(node => messages_for(node))
+}
+
+spec fn messages_for(node: Node) -> Int {
+  claim result >= 0
+
+  node.links.sum(link => link.inbox.size)
+}
+
 spec fn is_up_at(simulation: Simulation, end: End) -> Bool {
   simulation.nodes.get(end.network) is some(node)
     and node.router.neighbors.get(end.neighbor) is some(neighbor)
@@ -106,6 +117,27 @@ spec fn leaves_other_ends(changed: End, before: Simulation, after: Simulation) -
         and last_word(after, end) == last_word(before, end)
     }
   }
+}
+
+spec fn is_dropped(end: End, before: Simulation, after: Simulation) -> Bool {
+  has_same_wiring(before, after)
+    and leaves_other_ends(end, before, after)
+    and told_at(after, end) is none
+    and last_word(after, end) is none
+}
+
+// The two ends are out of step when only one has dropped, and back in step when both have.
+proof fn dropped_ends_are_in_step(
+  before: Simulation,
+  between: Simulation,
+  after: Simulation,
+  session: SessionId,
+) {
+  require is_paired(before), is_in_step(before)
+  require is_dropped(before.wires[session].ends[0], before, between)
+  require is_dropped(before.wires[session].ends[1], between, after)
+  claim is_paired(after)
+  claim is_in_step(after)
 }
 
 // Whether traffic can follow the path from this network to an owner, over sessions that are up.

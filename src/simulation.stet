@@ -93,6 +93,17 @@ pub type Simulation {
     if @is_starting_up { old @is_starting_up }
   }
 
+  // It's noted as early only as it ends, and that note never changes.
+  claim if @is_starting_up { @early_end is none }
+  claim every method except [link] {
+    @early_end == old @early_end or (old @is_starting_up and not @is_starting_up)
+  }
+
+  // `in_flight` keeps count of the messages on their way.
+  claim every method except [link] {
+    if counts_messages(old self) { counts_messages(self) }
+  }
+
 pub fn run(
   scenario: Scenario,
   block: addr.Net,
@@ -169,6 +180,7 @@ fn Simulation.new(
   claim is_in_step(result)
   claim is_decided(result)
   claim spares_left_off(result)
+  claim counts_messages(result)
 
   owners = scenario.owners.get(block) else panic("the block is one of the scenario's")
   lists = scenario.offer_lists(block)
@@ -242,7 +254,7 @@ fn Simulation.next_moment(self, stop: Stop) -> Millis? {
 // of messages could double at every level of providers.
 fn Simulation.play_moment(edit self) {
   proved require is_paired(self) and is_in_step(self) and is_decided(self)
-  proved require has_matching_ends(self) and spares_left_off(self)
+  proved require has_matching_ends(self) and spares_left_off(self) and counts_messages(self)
   claim if succeeds { spares_left_off(self) }
   claim if succeeds { is_in_step(self) and is_decided(self) }
   claim has_matching_ends(self)
@@ -320,7 +332,7 @@ fn Simulation.neighbor(self, end: End) -> read Neighbor {
 }
 
 fn Simulation.perform(edit self, step: Step) {
-  proved require is_consistent(self) and has_matching_ends(self)
+  proved require is_consistent(self) and has_matching_ends(self) and counts_messages(self)
   claim is_consistent(self)
   claim has_matching_ends(self)
   claim if spares_left_off(old self) { spares_left_off(self) }
@@ -335,6 +347,11 @@ fn Simulation.perform(edit self, step: Step) {
   // Starting up ends exactly when a session goes down or comes up, later than 0s.
   claim @is_starting_up
     == (old @is_starting_up and not (step.time > 0 and has_flipped(step.session, old self, self)))
+
+  // **A true warning.** It's noted as early exactly if a message is on its way just before.
+  claim if old @is_starting_up and not @is_starting_up {
+    @early_end == if has_all_arrived(old self) { none } else { step.time }
+  }
 
   // Even the step that ends it is charged.
   claim if not @is_starting_up {
@@ -357,14 +374,22 @@ fn Simulation.perform(edit self, step: Step) {
 
   if @is_logged(step) { @record(:step(step, flips)) }
   [first, second] = @wires[step.session].ends
+  prove is_consistent(self)
   match step.change {
     :drop => {
+      spec before = self
       @drop_session(first)
+      spec between = self
       @drop_session(second)
+      proof dropped_ends_are_in_step(before, between, self, step.session)
+      proof charges_add_up(before, between, self, step.session)
     }
     :restore => {
+      spec before = self
       @restore_session(first)
+      spec between = self
       @restore_session(second)
+      proof charges_add_up(before, between, self, step.session)
     }
     :delay(delay) => @wires[step.session].delay = delay
   }
@@ -385,6 +410,8 @@ fn Simulation.drop_session(edit self, end: End) {
   claim is_due_to_decide(self)
   claim not is_up_at(self, end) and leaves_other_ends(end, old self, self)
   claim told_at(self, end) is none and last_word(self, end) is none
+  claim charges_only(end, old self, self) and records_no_step(old self, self)
+  claim if spares_left_off(old self) { spares_left_off(self) }
 
   @in_flight -= @link(end).inbox.size
   @link(end).inbox.clear()
@@ -398,6 +425,8 @@ fn Simulation.restore_session(edit self, end: End) {
   proved require is_consistent(self)
   claim is_consistent(self)
   claim is_up_at(self, end) and leaves_other_ends(end, old self, self)
+  claim charges_only(end, old self, self) and records_no_step(old self, self)
+  claim if spares_left_off(old self) { spares_left_off(self) }
 
   @nodes[end.network].router.restore_session(end.neighbor)
   @note_news(end)
