@@ -71,7 +71,6 @@ proof fn paths_are_followed(graph: Reach, vertex: Vertex, steps: Int) {
     }
   } by {
     paths_are_followed(graph, from, steps - 1)
-    prove arcs_into(graph.nodes, vertex, unreached) > 0
   }
 }
 

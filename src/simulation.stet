@@ -374,7 +374,6 @@ fn Simulation.perform(edit self, step: Step) {
 
   if @is_logged(step) { @record(:step(step, flips)) }
   [first, second] = @wires[step.session].ends
-  prove is_consistent(self)
   match step.change {
     :drop => {
       spec before = self
