@@ -31,7 +31,7 @@ pub type Router {
   pub readonly neighbors: List<Neighbor> = [],
 
   // These let a router with thousands of neighbors look at just the few that matter.
-  announced: Choice? = none,   // its last choice, until there's news from the neighbor it chose
+  announced: Choice? = none,   // its last choice, until the neighbor it chose sends news or drops
   watched: Set<Size> = Set(),  // the neighbors with news since then, or a better route that's muted
   offered: Set<Size> = Set(),  // the neighbors that it has offered a route, and not withdrawn it
 }
@@ -54,6 +54,7 @@ pub type Router {
     if neighbor.is_left_off { neighbor.told is none }
   }
 
+  // `offered` is never out of date.
   claim every index in @offered { index < @neighbors.size }
   claim every index, neighbor in @neighbors { @offered.has(index) == (neighbor.told is not none) }
 
@@ -250,6 +251,7 @@ pub fn Router.restore_session(edit self, index: Size) {
   claim @neighbors[index] == Neighbor { ..(old @neighbors)[index], is_up: true }
   claim changes_only(index, old self, self)
 
+  // No route changes, so the last choice stands even if it's through this neighbor.
   _ = @watched.add(index)
   @neighbors[index].is_up = true
 }
