@@ -141,6 +141,102 @@ test "explain says when a mute will end" with scenarios {
   })
 }
 
+test "explain lists won, lost, muted, none and down in that order" with scenarios {
+  input = """
+    network 1
+    network 2
+    network 3
+    network 4
+    network 5
+    network 6
+    network 7
+    network 8
+    network 9
+    block 192.0.2.0/24 at 9
+    customer 9 of 2
+    customer 9 of 3
+    customer 3 of 4
+    customer 9 of 5
+    customer 9 of 6
+    customer 2 of 1
+    customer 4 of 1
+    customer 5 of 1
+    customer 6 of 1
+    peer 9 with 1
+    customer 7 of 1
+    peer 8 with 1
+    at 1m drop 5 1
+    at 2m restore 5 1
+    at 3m drop 5 1
+    at 4m restore 5 1
+    at 5m drop 5 1
+    at 6m restore 5 1
+    at 6m drop 6 1
+    """
+
+  with_tool(() => {
+    expect run_command("explain - -n 1", input: input) == printed("""
+      192.0.2.0/24 at 6m0.01s
+
+      1 uses 1 > 2 > 9
+        won    customer 2  2 > 9      the shortest usable route from a customer
+        lost   customer 4  4 > 3 > 9  longer: 3 hops against 2
+        lost   peer 9      9          shorter, but a customer's route beats a peer's
+        muted  customer 5  5 > 9      penalty 2619, muted until it's below 750 at 33m3.695s
+        none   customer 7  -          its route is from its provider 1, so only its customers get it
+        none   peer 8      -          its route is from its peer 1, so only its customers get it
+        down   customer 6  -          the session is down
+                                      penalty 999
+      """)
+  })
+}
+
+test "explain has an owner turn down another owner's route, and reject its own" with scenarios {
+  input = """
+    network 1
+    network 2
+    network 3
+    block 192.0.2.0/24 at 1
+    block 192.0.2.0/24 at 2
+    customer 1 of 2
+    customer 1 of 3
+    """
+
+  with_tool(() => {
+    expect run_command("explain - -n 1", input: input) == printed("""
+      192.0.2.0/24 at 20ms
+
+      1 owns the block
+        lost  provider 2  2      an owner needs no route
+        loop  provider 3  3 > 1  rejected, as it already contains 1
+      """)
+  })
+}
+
+test "explain says when a slow offer is due" with scenarios {
+  input = """
+    network 1
+    network 2
+    network 3
+    block 192.0.2.0/24 at 1
+    customer 1 of 2
+    customer 2 of 3
+    peer 1 with 3
+    at 0s delay 2 3 5s
+    """
+
+  with_tool(() => {
+    expect run_command("explain - -n 3 --at 1s", input: input) == printed("""
+      192.0.2.0/24 at 1s
+
+      3 uses 3 > 1
+        won   peer 1      1  the only usable route
+        none  customer 2  -  no offer at the moment
+                             an update is due at 5.01s
+      """)
+  })
+}
+
 test "log follows a route through a flap, a mute and its return" with scenarios {
   input = """
     network 1 ash
@@ -184,6 +280,109 @@ test "log follows a route through a flap, a mute and its return" with scenarios 
       1m6.001s  oak  now uses oak > elm > ash
       """)
     expect not run_command("log - -n ash", input: input).stdout.contains("  elm  ")
+  })
+}
+
+test "log shows a penalty stop at the ceiling, and the mute end" with scenarios {
+  input = """
+    network 1
+    network 2
+    block 192.0.2.0/24 at 1
+    customer 1 of 2
+    muting withdrawal 5000 mute 1500 reuse 1000 ceiling 2000 half-life 1m
+    at 1s drop 1 2
+    at 2s restore 1 2
+    """
+
+  with_tool(() => {
+    expect run_command("log - --settled", input: input) == printed("""
+      192.0.2.0/24 at 1m1.011s
+
+            0s  1  announces its block
+          10ms  2  is offered 1
+          10ms  2  now uses 2 > 1
+          20ms  1  rejects 2 > 1 as a loop
+            1s  *  the session between 1 and 2 drops
+            1s  2  puts 1's penalty at 2000
+            1s  2  mutes 1's route
+            1s  2  now has no route
+            2s  *  the session between 1 and 2 is restored
+         2.01s  2  is offered 1
+      1m1.001s  2  unmutes 1's route
+      1m1.001s  2  now uses 2 > 1
+      1m1.011s  1  rejects 2 > 1 as a loop
+      """)
+  })
+}
+
+test "log -n has no line for a neighbor's route that it may not be offered" with scenarios {
+  input = """
+    network 1
+    network 2
+    network 3
+    network 4
+    network 5
+    network 6
+    block 192.0.2.0/24 at 2
+    block 192.0.2.0/24 at 3
+    block 192.0.2.0/24 at 4
+    peer 2 with 1
+    peer 3 with 1
+    customer 4 of 1
+    peer 5 with 1
+    customer 6 of 1
+    at 0s drop 2 1
+    at 0s drop 4 1
+    at 1s restore 2 1
+    at 2s restore 4 1
+    at 3s restore 4 1
+    at 4s drop 4 1
+    """
+
+  with_tool(() => {
+    expect run_command("log - -n 5", input: input) == printed("""
+      192.0.2.0/24 at 4.01s
+
+         0s  *  the session between 2 and 1 drops
+         0s  *  the session between 4 and 1 drops
+         1s  *  the session between 2 and 1 is restored
+         2s  *  the session between 4 and 1 is restored
+      2.02s  5  is offered 1 > 4
+      2.02s  5  now uses 5 > 1 > 4
+         3s  *  the session between 4 and 1 is already up
+         4s  *  the session between 4 and 1 drops
+      4.01s  5  hears 1 withdraw its route
+      4.01s  5  puts 1's penalty at 1000
+      4.01s  5  now has no route
+      """)
+  })
+}
+
+test "log has a slow offer and its fast withdrawal arrive together, in order" with scenarios {
+  input = """
+    network 1
+    network 2
+    network 3
+    block 192.0.2.0/24 at 1
+    customer 1 of 2
+    customer 2 of 3
+    at 0s delay 2 3 5s
+    at 1s delay 2 3 1ms
+    at 2s drop 1 2
+    """
+
+  with_tool(() => {
+    expect run_command("log - -n 3", input: input) == printed("""
+      192.0.2.0/24 at 5.01s
+      note: starting up ended at 2s, while this block's first spread was still under way
+
+         0s  *  messages between 2 and 3 now take 5s
+         1s  *  messages between 2 and 3 now take 1ms
+         2s  *  the session between 1 and 2 drops
+      5.01s  3  is offered 2 > 1
+      5.01s  3  hears 2 withdraw its route
+      5.01s  3  puts 2's penalty at 1000
+      """)
   })
 }
 
@@ -999,6 +1198,34 @@ test "the note names the narrowest wider block of the same family, whoever owns 
   })
 }
 
+test "an IPv4 block that's written as IPv6 is covered only by IPv6 blocks" with scenarios {
+  input = """
+    network 1
+    network 2
+    customer 1 of 2
+    block 192.0.2.0/25 at 1
+    block ::ffff:192.0.2.0/120 at 1
+    block ::/0 at 2
+    """
+
+  with_tool(() => {
+    expect run_command("outages -", input: input) == printed("""
+      192.0.2.0/25 at 20ms
+
+      networks that lost traffic: 0 of 2
+
+      ::ffff:192.0.2.0/120 at 20ms
+      note: ::/0 also covers these addresses, and may carry traffic that's counted as lost here
+
+      networks that lost traffic: 0 of 2
+
+      ::/0 at 10ms
+
+      networks that lost traffic: 0 of 2
+      """)
+  })
+}
+
 test "outages alone gives a block a note, exactly if a wider one holds all of its addresses" (
   seed: u64,
 ) with scenarios {
@@ -1064,6 +1291,13 @@ test "wrong input is refused with 2" with scenarios {
     expect run_command("show policy.txt -n oak") == refused("the scenario has no network oak")
     expect run_command("show policy.txt -b 10.0.0.0/8")
       == refused("the scenario has no block 10.0.0.0/8")
+  })
+}
+
+test "a mute threshold below the usual reuse threshold is refused" with scenarios {
+  with_tool(() => {
+    expect run_command("show -", input: "network 1\nblock 192.0.2.0/24 at 1\nmuting mute 500\n")
+      == refused("line 3: expected 0 < reuse (750) <= mute (500) < ceiling (12000)")
   })
 }
 
