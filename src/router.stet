@@ -63,7 +63,7 @@ pub type Router {
   claim if @announced is some(choice) { can_choose(self, choice) }
   claim if @announced is some(choice) {
     every index, neighbor in @neighbors {
-      @watched.has(index) or is_settled(self, neighbor, choice)
+      @watched.has(index) or is_in_line(self, neighbor, choice)
     }
   }
 
@@ -85,7 +85,7 @@ spec fn can_choose(router: Router, choice: Choice) -> Bool {
     }
 }
 
-spec fn is_settled(router: Router, neighbor: Neighbor, choice: Choice) -> Bool {
+spec fn is_in_line(router: Router, neighbor: Neighbor, choice: Choice) -> Bool {
   not is_threat(router, neighbor, choice) and is_offer_of(router, choice, neighbor, neighbor.told)
 }
 
@@ -260,14 +260,14 @@ pub fn Router.is_muted(self, neighbor: Neighbor, now: Millis) -> Bool {
   neighbor.flaps.is_muted(@settings, now)
 }
 
-// Returns none if this neighbor has no route that may be chosen.
-pub fn Router.merit(self, neighbor: Neighbor, now: Millis) -> Merit? {
-  merit = try neighbor.merit()
+// Returns none if this neighbor has no accepted route, or it's muted.
+pub fn Router.merit_if_usable(self, neighbor: Neighbor, now: Millis) -> Merit? {
+  merit = try neighbor.merit_if_accepted()
   if @is_muted(neighbor, now) { none } else { merit }
 }
 
 // The merit of its accepted route, even if that's muted.
-fn Neighbor.merit(self) -> Merit? {
+fn Neighbor.merit_if_accepted(self) -> Merit? {
   :accepted(route) = @heard else return none
   Merit { role: @role, length: route.hops.size, neighbor: @number }
 }
@@ -359,11 +359,13 @@ fn Router.best_of(self, first: Choice, rivals: [Size], now: Millis) -> Choice {
 }
 
 fn Router.is_threatened_by(self, rival: Neighbor, choice: Choice) -> Bool {
-  merit = rival.merit() else return false
+  merit = rival.merit_if_accepted() else return false
   match choice {
     :own_block => false
-    :via(index) =>
-      policy.beats(merit, @neighbors[index].merit() else panic("only an accepted route is chosen"))
+    :via(index) => policy.beats(
+      merit,
+      @neighbors[index].merit_if_accepted() else panic("only an accepted route is chosen"),
+    )
     :no_route => true
   }
 }
@@ -426,7 +428,7 @@ fn Router.in_doubt(self, choice: Choice) -> List<Size> {
   claim every index in result { index < @neighbors.size }
   claim has_no_repeat(result)
   claim every index, neighbor in @neighbors {
-    result.has(index) or is_settled(self, neighbor, choice)
+    result.has(index) or is_in_line(self, neighbor, choice)
   }
 
   if @announced == choice { return @watched.keys().sorted() }
@@ -495,19 +497,14 @@ pub fn Router.announce(edit self, now: Millis) -> List<Update> {
       and is_right_offer(old self, (old @neighbors)[update.to], update.route, now)
   }
 
-  // Nobody is left with an offer that's out of date.
-  claim every index, neighbor in old @neighbors {
-    is_right_offer(old self, neighbor, neighbor.told, now)
-      or any update in result { update.to == index }
-  }
-
   // The record of what each neighbor was told changes by its update, and in no other way.
   claim every update in result { @neighbors[update.to].told == update.route }
   claim every index, before in old @neighbors {
     @neighbors[index].told == before.told or any update in result { update.to == index }
   }
 
-  // So that record ends up as the right offer, and nothing else about the neighbor changes.
+  // That record ends up as the right offer, so nobody is left with one that's out of date. Nothing
+  // else about the neighbor changes.
   claim @neighbors.size == (old @neighbors).size
   claim every index, before in old @neighbors {
     is_right_offer(old self, before, @neighbors[index].told, now)

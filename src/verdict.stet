@@ -44,7 +44,7 @@ pub fn for_neighbors(judge: Router, now: Millis) -> List<Verdict> {
 
 fn for_neighbor(judge: Router, choice: Choice, index: Size, now: Millis) -> Verdict {
   neighbor = judge.neighbors[index]
-  merit = judge.merit(neighbor, now) else {
+  merit = judge.merit_if_usable(neighbor, now) else {
     return match neighbor.heard {
       :accepted(_) => :muted
       :rejected(_) => :looped
@@ -56,7 +56,8 @@ fn for_neighbor(judge: Router, choice: Choice, index: Size, now: Millis) -> Verd
     :own_block => :block_is_own
     :via(winner) if winner == index => :chosen
     :via(winner) => {
-      best = judge.merit(judge.neighbors[winner], now) else panic("a chosen route is usable")
+      best =
+        judge.merit_if_usable(judge.neighbors[winner], now) else panic("a chosen route is usable")
       :outranked(policy.deciding_criterion(best, merit))
     }
     :no_route => panic("a router with a usable route chooses one")
