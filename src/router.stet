@@ -1,5 +1,10 @@
 // The rules that one router follows for one address block. A router knows only what its neighbors
 // have told it. It's given messages, and returns the messages to send.
+//
+// The rules can be read without shortcuts.stet, which only saves time. Skip the calls on
+// `@shortcuts`, and take `contenders` and `in_doubt` to give every neighbor.
+part shortcuts
+
 import ./clock { Millis }
 import ./muting { History, Settings }
 import ./policy { Criterion, Merit, Role }
@@ -29,11 +34,7 @@ pub type Router {
   pub readonly owns_block: Bool,
   pub readonly settings: Settings,
   pub readonly neighbors: List<Neighbor> = [],
-
-  // These let a router with thousands of neighbors look at just the few that matter.
-  announced: Choice? = none,   // its last choice, until the neighbor it chose sends news or drops
-  watched: Set<Size> = Set(),  // the neighbors with news since then, or a better route that's muted
-  offered: Set<Size> = Set(),  // the neighbors that it has offered a route, and not withdrawn it
+  shortcuts: Shortcuts = Shortcuts {},
 }
   // **No circles.** A router never holds a usable path that contains its own number.
   claim every neighbor in @neighbors {
@@ -54,18 +55,9 @@ pub type Router {
     if neighbor.is_left_off { neighbor.told is none }
   }
 
-  // `offered` is never out of date.
-  claim every index in @offered { index < @neighbors.size }
-  claim every index, neighbor in @neighbors { @offered.has(index) == (neighbor.told is not none) }
-
-  // While a choice stands, only a watched neighbor can displace it or lack the right offer.
-  claim every index in @watched { index < @neighbors.size }
-  claim if @announced is some(choice) { can_choose(self, choice) }
-  claim if @announced is some(choice) {
-    every index, neighbor in @neighbors {
-      @watched.has(index) or is_in_line(self, neighbor, choice)
-    }
-  }
+  // The shortcuts are never out of date.
+  claim knows_who_holds_offers(self)
+  claim watches_all_out_of_line(self)
 
   // No method, including any that's added later, changes who the router or its neighbors are.
   claim every method { keeps_identities(old self, self) }
@@ -77,26 +69,6 @@ pub type Router {
       index < @neighbors.size and keeps_mute(@settings, before.flaps, @neighbors[index].flaps)
     }
   }
-
-spec fn can_choose(router: Router, choice: Choice) -> Bool {
-  (choice is :own_block) == router.owns_block
-    and if choice is :via(index) {
-      router.neighbors.get(index) is some(source) and source.heard is :accepted(_)
-    }
-}
-
-spec fn is_in_line(router: Router, neighbor: Neighbor, choice: Choice) -> Bool {
-  not is_threat(router, neighbor, choice) and is_offer_of(router, choice, neighbor, neighbor.told)
-}
-
-// Whether this neighbor has a route that beats the choice, or would if it weren't muted.
-spec fn is_threat(router: Router, rival: Neighbor, choice: Choice) -> Bool {
-  match choice {
-    :own_block => false
-    :via(index) => router.neighbors.get(index) is some(source) and outranks(rival, source)
-    :no_route => rival.heard is :accepted(_)
-  }
-}
 
 pub spec fn keeps_identities(before: Router, after: Router) -> Bool {
   after.number == before.number
@@ -129,8 +101,7 @@ pub fn Router.new(number: Number, owns_block: Bool, settings: Settings) -> Route
   claim result.number == number and result.owns_block == owns_block and result.settings == settings
   claim result.neighbors.is_empty()
 
-  // A router that never gets any news never announces, so it begins with that choice made.
-  Router { number, owns_block, settings, announced: if owns_block { none } else { :no_route } }
+  Router { number, owns_block, settings }
 }
 
 // Returns the new neighbor's index.
@@ -143,8 +114,8 @@ pub fn Router.add_neighbor(
   claim result == (old @neighbors).size
   claim @neighbors == old @neighbors + [Neighbor { number, role, is_left_off }]
 
-  if @announced != :no_route { @announced = none }
   @neighbors.push(Neighbor { number, role, is_left_off })
+  @shortcuts.note_new_neighbor()
   @neighbors.size - 1
 }
 
@@ -197,16 +168,8 @@ pub fn Router.receive(
     some(path) => :accepted(path)
   }
 
-  @watch(from)
   @neighbors[from].hear(heard, @settings, now, is_starting_up)
-}
-
-// Has the next decision look at this neighbor, or at all of them if it's the chosen one.
-fn Router.watch(edit self, index: Size) {
-  require index < @neighbors.size
-
-  _ = @watched.add(index)
-  if @announced == :via(index) { @announced = none }
+  @shortcuts.watch(from)
 }
 
 // A route flaps when it's lost or its path changes. Its first appearance or its return is free.
@@ -239,21 +202,20 @@ pub fn Router.drop_session(edit self, index: Size, now: Millis, is_starting_up: 
   )
   claim changes_only(index, old self, self)
 
-  @watch(index)
-  _ = @offered.swap_remove(index)
   edit neighbor = @neighbors[index]
   neighbor.hear(:nothing, @settings, now, is_starting_up)
   neighbor.told = none
   neighbor.is_up = false
+  @shortcuts.note_drop(index)
 }
 
 pub fn Router.restore_session(edit self, index: Size) {
   claim @neighbors[index] == Neighbor { ..(old @neighbors)[index], is_up: true }
   claim changes_only(index, old self, self)
 
-  // No route changes, so the last choice stands even if it's through this neighbor.
-  _ = @watched.add(index)
+  if @neighbors[index].is_up { return }
   @neighbors[index].is_up = true
+  @shortcuts.watch(index)
 }
 
 pub fn Router.is_muted(self, neighbor: Neighbor, now: Millis) -> Bool {
@@ -266,7 +228,7 @@ pub fn Router.merit_if_usable(self, neighbor: Neighbor, now: Millis) -> Merit? {
   if @is_muted(neighbor, now) { none } else { merit }
 }
 
-// The merit of its accepted route, even if that's muted.
+// Returns none if it has no accepted route. A mute makes no difference.
 fn Neighbor.merit_if_accepted(self) -> Merit? {
   :accepted(route) = @heard else return none
   Merit { role: @role, length: route.hops.size, neighbor: @number }
@@ -293,6 +255,22 @@ spec fn outranks(a: Neighbor, b: Neighbor) -> Bool {
     or outranks_by(:neighbor_number, a, b)
 }
 
+spec fn can_choose(router: Router, choice: Choice) -> Bool {
+  (choice is :own_block) == router.owns_block
+    and if choice is :via(index) {
+      router.neighbors.get(index) is some(source) and source.heard is :accepted(_)
+    }
+}
+
+// Whether this neighbor has a route that beats the choice, or would if it weren't muted.
+spec fn is_threat(router: Router, rival: Neighbor, choice: Choice) -> Bool {
+  match choice {
+    :own_block => false
+    :via(index) => router.neighbors.get(index) is some(source) and outranks(rival, source)
+    :no_route => rival.heard is :accepted(_)
+  }
+}
+
 pub fn Router.choose(self, now: Millis) -> Choice {
   // **The best route.** A router has a route whenever one is usable, and none is better.
   claim (result is :own_block) == @owns_block
@@ -316,18 +294,13 @@ pub fn Router.choose(self, now: Millis) -> Choice {
   }
 
   if @owns_block { return :own_block }
-  if @announced is some(choice) and @may_choose(choice, now) {
-    return @best_of(choice, @watched.keys(), now)
-  }
-
-  @best_of(:no_route, @everyone(), now)
+  (first, rivals) = @contenders(now)
+  @best_of(first, rivals, now)
 }
 
 fn Router.may_choose(self, choice: Choice, now: Millis) -> Bool {
   not (choice is :via(index) and @is_muted(@neighbors[index], now))
 }
-
-fn Router.everyone(self) -> List<Size> { List.filled_by(@neighbors.size, index => index) }
 
 // The best of this choice and these neighbors' usable routes.
 fn Router.best_of(self, first: Choice, rivals: [Size], now: Millis) -> Choice {
@@ -352,20 +325,21 @@ fn Router.best_of(self, first: Choice, rivals: [Size], now: Millis) -> Choice {
     }
 
     rival = @neighbors[index]
-    if @is_threatened_by(rival, best) and not @is_muted(rival, now) { best = :via(index) }
+    if beats_choice(rival, best, @neighbors) and not @is_muted(rival, now) { best = :via(index) }
   }
 
   best
 }
 
-fn Router.is_threatened_by(self, rival: Neighbor, choice: Choice) -> Bool {
+// Whether the rival's route is better than this choice among the neighbors, whatever is muted.
+fn beats_choice(rival: Neighbor, choice: Choice, neighbors: [Neighbor]) -> Bool {
   merit = rival.merit_if_accepted() else return false
   match choice {
     :own_block => false
-    :via(index) => policy.beats(
-      merit,
-      @neighbors[index].merit_if_accepted() else panic("only an accepted route is chosen"),
-    )
+    :via(index) => {
+      chosen = neighbors[index].merit_if_accepted() else panic("only an accepted route is chosen")
+      policy.beats(merit, chosen)
+    }
     :no_route => true
   }
 }
@@ -423,30 +397,7 @@ spec fn has_one_each(updates: [Update]) -> Bool {
   }
 }
 
-// The neighbors, in order, whose offer may be out of date or whose route may beat this choice.
-fn Router.in_doubt(self, choice: Choice) -> List<Size> {
-  claim every index in result { index < @neighbors.size }
-  claim has_no_repeat(result)
-  claim every index, neighbor in @neighbors {
-    result.has(index) or is_in_line(self, neighbor, choice)
-  }
-
-  if @announced == choice { return @watched.keys().sorted() }
-  if not @is_like_but_better(choice) { return @everyone() }
-
-  // A `union` would copy `offered`, which costs as much as the most that it has ever held.
-  (@offered.keys() + @watched.difference(@offered).keys()).sorted()
-}
-
-// Whether this route beats the announced one and is from a neighbor in the same role, so that it's
-// offered to the same neighbors.
-fn Router.is_like_but_better(self, choice: Choice) -> Bool {
-  choice is :via(index)
-    and @announced is some(:via(former))
-    and @neighbors[index].role == @neighbors[former].role
-    and @is_threatened_by(@neighbors[index], :via(former))
-}
-
+// An update for each of these neighbors that doesn't hold the offer that this choice gives it.
 fn Router.updates_for(self, choice: Choice, recipients: [Size]) -> List<Update> {
   claim every update in result {
     update.to < @neighbors.size and is_offer_of(self, choice, @neighbors[update.to], update.route)
@@ -539,20 +490,19 @@ pub fn Router.announce(edit self, now: Millis) -> List<Update> {
   choice = @choose(now)
   doubtful = @in_doubt(choice)
   updates = @updates_for(choice, doubtful)
-  threats = Set.of(doubtful.filter(index => @is_threatened_by(@neighbors[index], choice)))
   prove every index, neighbor in @neighbors {
     is_offer_of(self, choice, neighbor, neighbor.told)
       or any update in updates { update.to == index }
   }
 
+  @shortcuts.note_choice(choice, doubtful, @neighbors)
   for done, update in updates {
     invariant every sent in updates[..done] { @neighbors[sent.to].told == sent.route }
     invariant every index, before in old @neighbors {
       @neighbors[index].told == before.told or any sent in updates { sent.to == index }
     }
 
-    if @neighbors[update.to].told is none { _ = @offered.add(update.to) }
-    if update.route is none { _ = @offered.swap_remove(update.to) }
+    @shortcuts.note_update(update, @neighbors[update.to])
     @neighbors[update.to].told = update.route
   }
 
@@ -564,7 +514,5 @@ pub fn Router.announce(edit self, now: Millis) -> List<Update> {
     @neighbors[index] == Neighbor { ..before, told: @neighbors[index].told }
   }
 
-  @announced = choice
-  @watched = threats
   updates
 }
