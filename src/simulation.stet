@@ -69,13 +69,12 @@ pub type Simulation {
   pub readonly early_end: Millis? = none,
 }
   // Once the sessions are connected, nothing that happens in a run changes who is what to whom.
-  claim every method except [connect, introduce, link] { has_same_wiring(old self, self) }
+  claim every method except [connect, introduce] { has_same_wiring(old self, self) }
 
   // No message, decision or end of a mute takes a session down or up. The script's steps do that.
   claim every method except [
     connect,
     introduce,
-    link,
     play_moment,
     perform,
     drop_session,
@@ -88,19 +87,19 @@ pub type Simulation {
   claim if @is_starting_up { has_no_penalty_or_mute(self) }
 
   // Only a step ends it, and it never begins again.
-  claim every method except [link, play_moment, perform] { @is_starting_up == old @is_starting_up }
-  claim every method except [link] {
+  claim every method except [play_moment, perform] { @is_starting_up == old @is_starting_up }
+  claim every method {
     if @is_starting_up { old @is_starting_up }
   }
 
   // It's noted as early only as it ends, and that note never changes.
   claim if @is_starting_up { @early_end is none }
-  claim every method except [link] {
+  claim every method {
     @early_end == old @early_end or (old @is_starting_up and not @is_starting_up)
   }
 
   // `in_flight` keeps count of the messages on their way.
-  claim every method except [link] {
+  claim every method {
     if counts_messages(old self) { counts_messages(self) }
   }
 
@@ -325,7 +324,8 @@ fn Simulation.take_due_action(edit self) -> Action? {
   (try @agenda.pop(is_earlier)).action
 }
 
-fn Simulation.link(self, end: End) -> edit Link { @nodes[end.network].links[end.neighbor] }
+// This only reads. A getter that could write would have to be let off each claim on every method.
+fn Simulation.link(self, end: End) -> read Link { @nodes[end.network].links[end.neighbor] }
 
 fn Simulation.neighbor(self, end: End) -> read Neighbor {
   @router(end.network).neighbors[end.neighbor]
@@ -412,8 +412,9 @@ fn Simulation.drop_session(edit self, end: End) {
   claim charges_only(end, old self, self) and records_no_step(old self, self)
   claim if spares_left_off(old self) { spares_left_off(self) }
 
-  @in_flight -= @link(end).inbox.size
-  @link(end).inbox.clear()
+  edit inbox = @nodes[end.network].links[end.neighbor].inbox
+  @in_flight -= inbox.size
+  inbox.clear()
   flaps = @neighbor(end).flaps
   @nodes[end.network].router.drop_session(end.neighbor, @now, @is_starting_up)
   @record_penalty(end, flaps)
@@ -440,8 +441,9 @@ fn Simulation.send(edit self, from: NetworkId, update: Update) {
   var arrives = clock.after(@now, @wires[link.session].delay)
 
   // If a message overtook a slower one, the receiver would be left with the older news.
-  if @link(end).inbox.last() is some(ahead) { arrives = max(arrives, ahead.arrives) }
-  @link(end).inbox.push_back(Message { arrives, route: update.route })
+  edit inbox = @nodes[end.network].links[end.neighbor].inbox
+  if inbox.last() is some(ahead) { arrives = max(arrives, ahead.arrives) }
+  inbox.push_back(Message { arrives, route: update.route })
   @in_flight += 1
   @schedule(arrives, :deliver(end))
 }
@@ -459,7 +461,7 @@ fn Simulation.deliver(edit self, end: End) {
   @nodes[end.network].router.receive(end.neighbor, message.route, @now, @is_starting_up)
   @record_news(end, :heard(@neighbor(end).number, @neighbor(end).heard))
   @record_penalty(end, flaps)
-  @link(end).inbox.pop_front()
+  @nodes[end.network].links[end.neighbor].inbox.pop_front()
   @in_flight -= 1
   @note_news(end)
 }
@@ -469,7 +471,7 @@ fn Simulation.note_news(edit self, end: End) {
   _ = @undecided.add(end.network)
   @track_hop(end)
   if @is_muted(end) and not @link(end).has_timer {
-    @link(end).has_timer = true
+    @nodes[end.network].links[end.neighbor].has_timer = true
     @mute_count += 1
     @record_news(end, :muted(@neighbor(end).number))
     @schedule_review(end)
@@ -497,7 +499,7 @@ fn Simulation.review_mute(edit self, end: End) {
     return
   }
 
-  @link(end).has_timer = false
+  @nodes[end.network].links[end.neighbor].has_timer = false
   @mute_count -= 1
   @record_news(end, :unmuted(@neighbor(end).number))
   @note_news(end)
