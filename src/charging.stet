@@ -45,14 +45,6 @@ proof fn charges_add_up(
     or every end in before.wires[session].ends { is_charged_in_full(end, before, after) }
 }
 
-spec fn records_no_step(before: Simulation, after: Simulation) -> Bool {
-  every index, entry in after.entries {
-    if entry.happening is :step(..) {
-      before.entries.get(index) is some(earlier) and identical(earlier, entry)
-    }
-  }
-}
-
 // Whether this session has gone down or come up between the two states.
 spec fn has_flipped(session: SessionId, before: Simulation, after: Simulation) -> Bool {
   before.wires.get(session) is some(wire)

@@ -14,10 +14,10 @@ fn logged(
   block = addr.parse_net(prefix) else panic("it's a block")
   ids = networks.map(number => listed.find("{number}") else panic("it's listed"))
   outcome = simulation.run(listed, block, stop, ids)
-  lines = worlds.squeezed_lines(text(listed, outcome.entries))
+  lines = worlds.squeezed_lines(text(listed, outcome.recorder.entries))
 
   // A run holds no event that its log leaves out.
-  expect outcome.entries.size == lines.size
+  expect outcome.recorder.entries.size == lines.size
   lines
 }
 

@@ -89,7 +89,7 @@ fn run(command: Command) {
     if index > 0 { print("\n") }
     print(report.heading(block, outcome, covering.get(block)))
     match command {
-      :log(..) => print("\n{journal.text(listed, outcome.entries)}")
+      :log(..) => print("\n{journal.text(listed, outcome.recorder.entries)}")
       :show(..) => print("\n{report.route_table(listed, outcome, networks)}")
       :outages(..) => print("\n{outages.text(listed, outcome)}")
       :explain(..) => for network in networks {

@@ -4,9 +4,8 @@ part charging, delivery, wiring
 
 import addr
 import ./clock { Millis }
-import ./journal { Entry, Happening, News }
-import ./muting { History }
 import ./policy
+import ./recording { Recorder, records_no_step }
 import ./route { Number, Route }
 import ./router { Neighbor, Router, Update }
 import ./scenario { NetworkId, OfferLists, Scenario, Session, SessionId, Step }
@@ -32,7 +31,7 @@ type Link {
 }
 
 // `links` lines up with the router's neighbors.
-type Node { router: Router, links: List<Link> = [], recorded_route: Route? = none }
+type Node { router: Router, links: List<Link> = [] }
 
 type Wire { ends: [End; 2], delay: Millis = default_delay }
 
@@ -61,8 +60,7 @@ pub type Simulation {
   in_flight: Size = 0,
   mute_count: Size = 0,
   undecided: Set<NetworkId>,  // the routers that have had news at this moment
-  logged: Set<NetworkId>,     // the networks that `entries` is about, if any
-  pub readonly entries: List<Entry> = [],
+  pub readonly recorder: Recorder,
   pub readonly tracker: Tracker?,  // only if some network's traffic is tracked
 
   // When starting up ended, if a message was still on its way then.
@@ -196,7 +194,7 @@ fn Simulation.new(
     nodes,
     steps_left: scenario.script.size,
     undecided: owners,
-    logged: Set.of(logged),
+    recorder: Recorder(logged),
     tracker: if tracked.is_empty() { none } else { Tracker(scenario, owners, lists, tracked) },
   }
 
@@ -277,7 +275,7 @@ fn Simulation.play_moment(edit self) {
       }
     }
 
-    if @logged.has(network) { @record_choice(network) }
+    @recorder.record_choice(@now, network, @nodes[network].router)
     @announce(network)
     @track_choice(network)
   }
@@ -359,8 +357,8 @@ fn Simulation.perform(edit self, step: Step) {
   }
 
   // **A true log.** A step is recorded as taking its session down or up exactly if it did.
-  claim every index, entry in @entries {
-    if index >= (old @entries).size and entry.happening is :step(recorded, flipped) {
+  claim every index, entry in @recorder.entries {
+    if index >= (old @recorder.entries).size and entry.happening is :step(recorded, flipped) {
       recorded == step and flipped == has_flipped(step.session, old self, self)
     }
   }
@@ -372,8 +370,8 @@ fn Simulation.perform(edit self, step: Step) {
     if @in_flight > 0 { @early_end = step.time }
   }
 
-  if @is_logged(step) { @record(:step(step, flips)) }
   [first, second] = @wires[step.session].ends
+  @recorder.record_step(@now, step, [first.network, second.network], flips)
   match step.change {
     :drop => {
       spec before = self
@@ -409,15 +407,16 @@ fn Simulation.drop_session(edit self, end: End) {
   claim is_due_to_decide(self)
   claim not is_up_at(self, end) and leaves_other_ends(end, old self, self)
   claim told_at(self, end) is none and last_word(self, end) is none
-  claim charges_only(end, old self, self) and records_no_step(old self, self)
+  claim charges_only(end, old self, self) and records_no_step(old @recorder, @recorder)
   claim if spares_left_off(old self) { spares_left_off(self) }
 
   edit inbox = @nodes[end.network].links[end.neighbor].inbox
   @in_flight -= inbox.size
   inbox.clear()
   flaps = @neighbor(end).flaps
-  @nodes[end.network].router.drop_session(end.neighbor, @now, @is_starting_up)
-  @record_penalty(end, flaps)
+  edit node = @nodes[end.network]
+  node.router.drop_session(end.neighbor, @now, @is_starting_up)
+  @recorder.record_penalty(@now, end.network, node.router.neighbors[end.neighbor], flaps)
   @note_news(end)
 }
 
@@ -425,7 +424,7 @@ fn Simulation.restore_session(edit self, end: End) {
   proved require is_consistent(self)
   claim is_consistent(self)
   claim is_up_at(self, end) and leaves_other_ends(end, old self, self)
-  claim charges_only(end, old self, self) and records_no_step(old self, self)
+  claim charges_only(end, old self, self) and records_no_step(old @recorder, @recorder)
   claim if spares_left_off(old self) { spares_left_off(self) }
 
   @nodes[end.network].router.restore_session(end.neighbor)
@@ -458,10 +457,12 @@ fn Simulation.deliver(edit self, end: End) {
   message = @link(end).inbox.first() else return
   if message.arrives > @now { return }
   flaps = @neighbor(end).flaps
-  @nodes[end.network].router.receive(end.neighbor, message.route, @now, @is_starting_up)
-  @record_news(end, :heard(@neighbor(end).number, @neighbor(end).heard))
-  @record_penalty(end, flaps)
-  @nodes[end.network].links[end.neighbor].inbox.pop_front()
+  edit node = @nodes[end.network]
+  node.router.receive(end.neighbor, message.route, @now, @is_starting_up)
+  sender = node.router.neighbors[end.neighbor]
+  @recorder.record_news(@now, end.network, :heard(sender.number, sender.heard))
+  @recorder.record_penalty(@now, end.network, sender, flaps)
+  node.links[end.neighbor].inbox.pop_front()
   @in_flight -= 1
   @note_news(end)
 }
@@ -473,7 +474,7 @@ fn Simulation.note_news(edit self, end: End) {
   if @is_muted(end) and not @link(end).has_timer {
     @nodes[end.network].links[end.neighbor].has_timer = true
     @mute_count += 1
-    @record_news(end, :muted(@neighbor(end).number))
+    @recorder.record_news(@now, end.network, :muted(@neighbor(end).number))
     @schedule_review(end)
   }
 }
@@ -501,39 +502,8 @@ fn Simulation.review_mute(edit self, end: End) {
 
   @nodes[end.network].links[end.neighbor].has_timer = false
   @mute_count -= 1
-  @record_news(end, :unmuted(@neighbor(end).number))
+  @recorder.record_news(@now, end.network, :unmuted(@neighbor(end).number))
   @note_news(end)
-}
-
-// A drop or a restore is in every network's log, but a delay only in those of its session's ends.
-fn Simulation.is_logged(self, step: Step) -> Bool {
-  match step.change {
-    :drop | :restore => not @logged.is_empty()
-    :delay(_) => @wires[step.session].ends.any(end => @logged.has(end.network))
-  }
-}
-
-fn Simulation.record(edit self, take happening: Happening) {
-  @entries.push(Entry { time: @now, happening })
-}
-
-fn Simulation.record_news(edit self, end: End, take news: News) {
-  if @logged.has(end.network) { @record(:news(end.network, news)) }
-}
-
-fn Simulation.record_penalty(edit self, end: End, before: History) {
-  after = @neighbor(end).flaps
-  if after != before {
-    @record_news(end, :penalized(@neighbor(end).number, after.peak))
-  }
-}
-
-fn Simulation.record_choice(edit self, network: NetworkId) {
-  edit node = @nodes[network]
-  route = node.router.route_for(node.router.choose(@now))
-  if route == node.recorded_route { return }
-  node.recorded_route = route
-  @record(:news(network, :chose(route)))
 }
 
 fn Simulation.track_hop(edit self, end: End) {

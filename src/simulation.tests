@@ -85,7 +85,7 @@ test "a neighbor that's left off never gets a message, a penalty or a mute" (see
   script = world.random_script(edit rng)
   for block in world.blocks {
     simulation = simulate_text(world.text() + script.text(), :when_settled, block.prefix)
-    for entry in simulation.entries {
+    for entry in simulation.recorder.entries {
       :news(network, :heard(from, _) | :penalized(from, _) | :muted(from)) =
         entry.happening else continue
       expect not block.leaves_off(from, simulation.router(network).number)
@@ -143,7 +143,7 @@ test "the journal has each change of route and each mute, at the model's millise
   simulation = simulate_text(world.text() + script.text(), :at(script.end + 200), block.prefix)
   var replayed = ticking.Snapshot {}, model = ticking.start(world, block, script)
   for now in 0..=simulation.now {
-    for entry in simulation.entries {
+    for entry in simulation.recorder.entries {
       if entry.time != now { continue }
       :news(network, news) = entry.happening else continue
       number = simulation.router(network).number
