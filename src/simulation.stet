@@ -1,6 +1,6 @@
 // A simulated network: it carries the routers' messages about one block, and keeps the time.
 // Blocks don't affect each other, so each has a simulation of its own.
-part charging, delivery, wiring
+part charging, delivery, tracking, wiring
 
 import addr
 import ./clock { Millis }
@@ -280,9 +280,7 @@ fn Simulation.play_moment(edit self) {
     @track_choice(network)
   }
 
-  // A message with no delay gives this moment another round.
-  is_last_round = @agenda.peek()?.time != @now
-  if is_last_round and edit @tracker is some(tracker) { tracker.end_moment(@now) }
+  @track_end_of_round()
 }
 
 fn Simulation.announce(edit self, network: NetworkId) {
@@ -417,7 +415,7 @@ fn Simulation.drop_session(edit self, end: End) {
   edit node = @nodes[end.network]
   node.router.drop_session(end.neighbor, @now, @is_starting_up)
   @recorder.record_penalty(@now, end.network, node.router.neighbors[end.neighbor], flaps)
-  @note_news(end)
+  @follow_up_change(end)
 }
 
 fn Simulation.restore_session(edit self, end: End) {
@@ -428,7 +426,7 @@ fn Simulation.restore_session(edit self, end: End) {
   claim if spares_left_off(old self) { spares_left_off(self) }
 
   @nodes[end.network].router.restore_session(end.neighbor)
-  @note_news(end)
+  @follow_up_change(end)
 }
 
 fn Simulation.send(edit self, from: NetworkId, update: Update) {
@@ -464,11 +462,11 @@ fn Simulation.deliver(edit self, end: End) {
   @recorder.record_penalty(@now, end.network, sender, flaps)
   node.links[end.neighbor].inbox.pop_front()
   @in_flight -= 1
-  @note_news(end)
+  @follow_up_change(end)
 }
 
-// Has the router decide again at the end of this moment, and watches any mute that has just begun.
-fn Simulation.note_news(edit self, end: End) {
+// After any change at this end, its router has to decide again, and a new mute needs a timer.
+fn Simulation.follow_up_change(edit self, end: End) {
   _ = @undecided.add(end.network)
   @track_hop(end)
   if @is_muted(end) and not @link(end).has_timer {
@@ -503,23 +501,5 @@ fn Simulation.review_mute(edit self, end: End) {
   @nodes[end.network].links[end.neighbor].has_timer = false
   @mute_count -= 1
   @recorder.record_news(@now, end.network, :unmuted(@neighbor(end).number))
-  @note_news(end)
-}
-
-fn Simulation.track_hop(edit self, end: End) {
-  edit tracker = @tracker else return
-  node = @nodes[end.network]
-  neighbor = node.router.neighbors[end.neighbor]
-  sender = node.links[end.neighbor].far_end.network
-  hop = Hop { sender, hearer: end.network, role: neighbor.role }
-  tracker.set_hop(hop, neighbor.is_up, node.router.is_muted(neighbor, @now))
-}
-
-fn Simulation.track_choice(edit self, network: NetworkId) {
-  edit tracker = @tracker else return
-  node = @nodes[network]
-  tracker.set_next_hop(network, match node.router.choose(@now) {
-    :via(index) => node.links[index].far_end.network
-    :own_block | :no_route => none
-  })
+  @follow_up_change(end)
 }
