@@ -75,6 +75,7 @@ pub type Simulation {
     introduce,
     play_moment,
     perform,
+    change_session,
     drop_session,
     restore_session,
   ] {
@@ -85,7 +86,9 @@ pub type Simulation {
   claim if @is_starting_up { has_no_penalty_or_mute(self) }
 
   // Only a step ends it, and it never begins again.
-  claim every method except [play_moment, perform] { @is_starting_up == old @is_starting_up }
+  claim every method except [play_moment, perform, end_starting_up] {
+    @is_starting_up == old @is_starting_up
+  }
   claim every method {
     if @is_starting_up { old @is_starting_up }
   }
@@ -363,13 +366,33 @@ fn Simulation.perform(edit self, step: Step) {
 
   @steps_left -= 1
   flips = @flips_session(step)
-  if @is_starting_up and flips and step.time > 0 {
-    @is_starting_up = false
-    if @in_flight > 0 { @early_end = step.time }
-  }
-
+  if @is_starting_up and flips and step.time > 0 { @end_starting_up(step.time) }
   [first, second] = @wires[step.session].ends
   @recorder.record_step(@now, step, [first.network, second.network], flips)
+  @change_session(step)
+}
+
+// Whether this step would drop a session that's up, or restore one that's down.
+fn Simulation.flips_session(self, step: Step) -> Bool {
+  is_up = @neighbor(@wires[step.session].ends[0]).is_up
+  match step.change {
+    :drop => is_up
+    :restore => not is_up
+    :delay(_) => false
+  }
+}
+
+fn Simulation.end_starting_up(edit self, time: Millis) {
+  proved require @is_starting_up
+
+  @is_starting_up = false
+  if @in_flight > 0 { @early_end = time }
+}
+
+fn Simulation.change_session(edit self, step: Step) {
+  proved require is_consistent(self)
+
+  [first, second] = @wires[step.session].ends
   match step.change {
     :drop => {
       spec before = self
@@ -387,16 +410,6 @@ fn Simulation.perform(edit self, step: Step) {
       proof charges_add_up(before, between, self, step.session)
     }
     :delay(delay) => @wires[step.session].delay = delay
-  }
-}
-
-// Whether this step would drop a session that's up, or restore one that's down.
-fn Simulation.flips_session(self, step: Step) -> Bool {
-  is_up = @neighbor(@wires[step.session].ends[0]).is_up
-  match step.change {
-    :drop => is_up
-    :restore => not is_up
-    :delay(_) => false
   }
 }
 
