@@ -11,7 +11,7 @@ import ./journal
 import ./outages
 import ./report
 import ./scenario { NetworkId, Scenario }
-import ./simulation
+import ./simulation { Simulation, Stop }
 
 // Simulates path-vector routers under business policy. FILE is a scenario, or - for standard input.
 type Command =
@@ -32,6 +32,9 @@ Command is cli.Cli
 Options is cli.Cli {
   network as "-n --network NAME", block as "-b --block PREFIX", at as "--at TIME"
 }
+
+// A scenario, and what the options select from it.
+type Request { listed: Scenario, networks: List<NetworkId>, blocks: List<addr.Net>, stop: Stop }
 
 type Failure = bad_input(Text) | lost_output(Text)
 
@@ -66,36 +69,73 @@ fn selected_blocks(listed: Scenario, options: Options) -> List<addr.Net> {
   [block]
 }
 
-fn selected_stop(options: Options) -> simulation.Stop {
+fn selected_stop(options: Options) -> Stop {
   if options.settled { return :when_settled }
   moment = options.at else return :when_quiet
   :at(clock.from_duration(moment) else fail Failure.bad_input("--at needs {clock.expected}"))
 }
 
-fn run(command: Command) {
-  :show(file, options) | :explain(file, options) | :log(file, options) | :outages(file, options) =
-    command
+fn read_request(file: cli.FileOrDash, options: Options) -> Request {
   stop = selected_stop(options)
   listed = read_scenario(file)
   networks = selected_networks(listed, options)
-  logged: [NetworkId] = if command is :log(..) { networks } else { [] }
-  tracked: [NetworkId] = if command is :outages(..) { networks } else { [] }
-  covering = if command is :outages(..) { listed.covering_blocks() } else { Map() }
-  for index, block in selected_blocks(listed, options) {
-    outcome = simulation.run(listed, block, stop, logged, tracked) catch _ {
+  blocks = selected_blocks(listed, options)
+  Request { listed, networks, blocks, stop }
+}
+
+fn run(command: Command) {
+  match command {
+    :show(file, options) => print_routes(read_request(file, options))
+    :explain(file, options) => print_explanations(read_request(file, options))
+    :log(file, options) => print_log(read_request(file, options))
+    :outages(file, options) => print_outages(read_request(file, options))
+  }
+}
+
+fn print_routes(request: Request) {
+  report_each_block(request, outcome => {
+    print("\n{report.route_table(request.listed, outcome, request.networks)}")
+  })
+}
+
+fn print_explanations(request: Request) {
+  report_each_block(request, outcome => {
+    for network in request.networks {
+      print("\n{explain.network_text(request.listed, outcome, network)}")
+    }
+  })
+}
+
+fn print_log(request: Request) {
+  report_each_block(request, logged: request.networks, outcome => {
+    print("\n{journal.text(request.listed, outcome.recorder.entries)}")
+  })
+}
+
+fn print_outages(request: Request) {
+  covering = request.listed.covering_blocks()
+  report_each_block(request, tracked: request.networks, covering: covering, outcome => {
+    print("\n{outages.text(request.listed, outcome)}")
+  })
+}
+
+// Simulates each block in turn, and prints its heading and then the body of its report. A block
+// that's in `covering` gets a note on the wider one.
+fn report_each_block(
+  request: Request,
+  logged: [NetworkId] = [],
+  tracked: [NetworkId] = [],
+  covering: Map<addr.Net, addr.Net> = Map(),
+  print_body: fn(Simulation) fails Failure,
+) {
+  for index, block in request.blocks {
+    outcome = simulation.run(request.listed, block, request.stop, logged, tracked) catch _ {
       fail Failure.bad_input("{block} needs more time than the clock's 35,000 years")
     }
 
     if index > 0 { print("\n") }
     print(report.heading(block, outcome, covering.get(block)))
-    match command {
-      :log(..) => print("\n{journal.text(listed, outcome.recorder.entries)}")
-      :show(..) => print("\n{report.route_table(listed, outcome, networks)}")
-      :outages(..) => print("\n{outages.text(listed, outcome)}")
-      :explain(..) => for network in networks {
-        print("\n{explain.network_text(listed, outcome, network)}")
-      }
-    }
+    print_body(outcome)
   }
 }
 
