@@ -1,4 +1,5 @@
-// Terms for the claims that starting up costs nothing, and that every flap after it costs in full.
+// Terms and a lemma for the claims that starting up costs nothing, and that every flap after it
+// costs in full.
 part of simulation
 
 spec fn has_no_penalty_or_mute(simulation: Simulation) -> Bool {
@@ -43,17 +44,4 @@ proof fn charges_add_up(
   require charges_only(before.wires[session].ends[1], between, after)
   claim before.is_starting_up
     or every end in before.wires[session].ends { is_charged_in_full(end, before, after) }
-}
-
-// Whether this session has gone down or come up between the two states.
-spec fn has_flipped(session: SessionId, before: Simulation, after: Simulation) -> Bool {
-  before.wires.get(session) is some(wire)
-    and any end in wire.ends { is_up_at(after, end) != is_up_at(before, end) }
-}
-
-// Whether the two ends of each session agree on whether it's up.
-spec fn has_matching_ends(simulation: Simulation) -> Bool {
-  every wire in simulation.wires.items {
-    is_up_at(simulation, wire.ends[0]) == is_up_at(simulation, wire.ends[1])
-  }
 }

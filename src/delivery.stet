@@ -1,5 +1,5 @@
-// Terms for the claims that a router's offers reach its neighbors, and that no failed route
-// lingers.
+// Terms and lemmas for the claims that a router's offers reach its neighbors, that the count of
+// messages on their way is right, and that no failed route lingers.
 part of simulation
 
 // Whether the two ends of each session lead to each other.
@@ -80,33 +80,6 @@ spec fn messages_for(node: Node) -> Int {
   claim result >= 0
 
   node.links.sum(link => link.inbox.size)
-}
-
-spec fn is_up_at(simulation: Simulation, end: End) -> Bool {
-  simulation.nodes.get(end.network) is some(node)
-    and node.router.neighbors.get(end.neighbor) is some(neighbor)
-    and neighbor.is_up
-}
-
-spec fn is_left_off_at(simulation: Simulation, end: End) -> Bool {
-  simulation.nodes.get(end.network) is some(node)
-    and node.router.neighbors.get(end.neighbor) is some(neighbor)
-    and neighbor.is_left_off
-}
-
-// Whether each router that a neighbor leaves off has no message, route, penalty or mute from it.
-spec fn spares_left_off(simulation: Simulation) -> Bool {
-  every node in simulation.nodes.items {
-    every index, link in node.links {
-      if is_left_off_at(simulation, link.far_end) {
-        link.inbox.is_empty()
-          and node.router.neighbors.get(index) is some(neighbor)
-          and neighbor.heard is :nothing
-          and neighbor.flaps.peak == 0
-          and not neighbor.flaps.was_muted
-      }
-    }
-  }
 }
 
 spec fn leaves_other_ends(changed: End, before: Simulation, after: Simulation) -> Bool {

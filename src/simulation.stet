@@ -1,6 +1,9 @@
 // A simulated network: it carries the routers' messages about one block, and keeps the time.
 // Blocks don't affect each other, so each has a simulation of its own.
-part charging, delivery, tracking, wiring
+//
+// tracking.stet feeds the tracker for `outages`. The other parts hold only what the claims use.
+part tracking
+part charging, delivery, lists, sessions, wiring
 
 import addr
 import ./clock { Millis }

@@ -47,16 +47,6 @@ spec fn is_connected(simulation: Simulation, id: Int, session: Session) -> Bool 
     and regards(simulation, id, first, second, second_role)
 }
 
-// Whether each router leaves off just the neighbors that its network's list for this block does.
-spec fn has_listed_offers(simulation: Simulation, listed: Scenario, block: addr.Net) -> Bool {
-  every id: NetworkId, _ in listed.networks {
-    simulation.nodes.get(id) is some(node) and every index, link in node.links {
-      node.router.neighbors.get(index) is some(neighbor)
-        and neighbor.is_left_off == scenario.is_left_off(listed, block, id, link.far_end.network)
-    }
-  }
-}
-
 // Whether each neighbor of each router is an end of some session.
 spec fn has_no_stray_link(simulation: Simulation) -> Bool {
   every id, node in simulation.nodes.items {
