@@ -1,11 +1,12 @@
-// Terms and lemmas for the claim that ranks and tallies find just what a fresh search would.
+// Terms and lemmas for the claim that following elders finds just the vertices that a fresh search
+// would.
 part of reach
 
 spec fn feeds(node: Node, vertex: Vertex, below: Int) -> Bool {
-  node.rank < below and node.targets.has(vertex)
+  node.serial < below and node.targets.has(vertex)
 }
 
-// How many arcs lead to this vertex from those whose ranks are below this one.
+// How many arcs lead to this vertex from those whose serials are below this one.
 spec fn arcs_into(nodes: [Node], vertex: Vertex, below: Int) -> Int {
   claim result >= 0
 
@@ -19,7 +20,7 @@ pub spec fn has_same_arcs(before: Reach, after: Reach) -> Bool {
 
 spec fn moves_only(moved: Vertex?, before: Reach, after: Reach) -> Bool {
   has_same_arcs(before, after) and every vertex, node in before.nodes {
-    vertex == moved or after.nodes[vertex].rank == node.rank
+    vertex == moved or after.nodes[vertex].serial == node.serial
   }
 }
 
@@ -40,20 +41,20 @@ proof fn one_node_changes(before: [Node], after: [Node], changed: Vertex) {
 
 proof fn all_are_elders(nodes: [Node], vertex: Vertex, highest: Int) {
   require highest <= unreached
-  require every node in nodes { node.rank == unreached or node.rank < highest }
+  require every node in nodes { node.serial == unreached or node.serial < highest }
   claim arcs_into(nodes, vertex, highest) == arcs_into(nodes, vertex, unreached)
 }
 
-// Going from elder to elder lowers the rank, and so ends at the origin.
+// Going from elder to elder lowers the serial, and so ends at the origin.
 proof fn elders_lead_back(graph: Reach, vertex: Vertex, steps: Int) {
   require graph.doubtful.is_empty() and counts_as_reached(graph, vertex)
-  require graph.nodes[vertex].rank <= steps
+  require graph.nodes[vertex].serial <= steps
   claim is_within(graph, vertex, steps)
   decreases steps
 
   if vertex == origin { return }
-  rank = graph.nodes[vertex].rank
-  if graph.nodes.find_where(node => feeds(node, vertex, rank)) is some(elder) {
+  serial = graph.nodes[vertex].serial
+  if graph.nodes.find_where(node => feeds(node, vertex, serial)) is some(elder) {
     elders_lead_back(graph, elder, steps - 1)
   }
 }
@@ -74,11 +75,14 @@ proof fn paths_are_followed(graph: Reach, vertex: Vertex, steps: Int) {
   }
 }
 
-proof fn ranks_match_paths(graph: Reach, vertex: Vertex) {
+proof fn serials_match_paths(graph: Reach, vertex: Vertex) {
   require graph.doubtful.is_empty() and graph.hopeful.is_empty()
   claim counts_as_reached(graph, vertex) == has_path(graph, vertex)
 
-  if counts_as_reached(graph, vertex) { elders_lead_back(graph, vertex, graph.nodes[vertex].rank) }
+  if counts_as_reached(graph, vertex) {
+    elders_lead_back(graph, vertex, graph.nodes[vertex].serial)
+  }
+
   prove every steps: Int {
     if is_within(graph, vertex, steps) { counts_as_reached(graph, vertex) }
   } by {
