@@ -1,14 +1,14 @@
 import addr
 import random
 import ./ticking { Model }
-import ./worlds { roles }
+import ./worlds
 
 // The explanation's lines, with each run of spaces as one.
 fn explained(
   text: Str,
   network: u32,
   stop: simulation.Stop = :when_quiet,
-  prefix: Str = worlds.block,
+  prefix: Str = worlds.usual_prefix,
 ) -> List<Text> {
   listed = scenario.parse(text)
   outcome = simulation.run(listed, addr.parse_net(prefix) else panic("it's a block"), stop)
@@ -50,7 +50,7 @@ test "length and then number decide among providers" {
 }
 
 test "an owner rejects its own path, and needs nobody else's" {
-  expect explained("{diamond}block {worlds.block} at 2", 5) == [
+  expect explained("{diamond}block {worlds.usual_prefix} at 2", 5) == [
     "5 owns the block",
     "lost provider 2 2 an owner needs no route",
     "loop provider 3 3 > 5 rejected, as it already contains 5",
@@ -64,7 +64,7 @@ test "rejected paths are listed as they would rank, with the shorter first" {
     network 3
     network 4
     network 5
-    block {worlds.block} at 1
+    block {worlds.usual_prefix} at 1
     peer 1 with 2
     peer 1 with 3
     customer 1 of 4
@@ -86,14 +86,14 @@ test "a message that's on its way is mentioned, and isn't blamed on policy" {
 
 test "a list is the reason ahead of policy, but not if the session is down or there's no route" {
   // 4's route is from its peer 3, so its provider 6 couldn't have it in any case.
-  source = "{diamond}network 6\ncustomer 4 of 6\noffer {worlds.block} from 4 to 1\n"
+  source = "{diamond}network 6\ncustomer 4 of 6\noffer {worlds.usual_prefix} from 4 to 1\n"
   expect explained(source, 6)[1..] == ["none customer 4 - it leaves 6 off its list for this block"]
   expect explained(source, 6, :at(19))[1..] == ["none customer 4 - it has no route to offer"]
   expect explained("{source}at 1s drop 4 6", 6)[1..] == ["down customer 4 - the session is down"]
 }
 
 test "being on a list doesn't get a provider a peer's route" {
-  source = "{diamond}network 6\ncustomer 4 of 6\noffer {worlds.block} from 4 to 6\n"
+  source = "{diamond}network 6\ncustomer 4 of 6\noffer {worlds.usual_prefix} from 4 to 6\n"
   expect explained(source, 6) == [
     "6 has no route",
     "none customer 4 - its route is from its peer 3, so only its customers get it",
@@ -129,13 +129,13 @@ test "what's said of a silent neighbor agrees with the model" (seed: u64) {
   for network in world.numbers {
     var expected = List<Text>()
     for neighbor in world.neighbors(network) {
-      row = "none {roles[world.cost(network, neighbor)]} {neighbor} -"
+      row = "none {world.role(network, neighbor).name} {neighbor} -"
       match paths.get(neighbor) {
         none => expected.push("{row} it has no route to offer")
         some(_) if block.leaves_off(neighbor, network) =>
           expected.push("{row} it leaves {network} off its list for this block")
         some(path) if not world.pays_its_way([network] + path) => {
-          source = "{roles[world.cost(neighbor, path[1])]} {path[1]}"
+          source = "{world.role(neighbor, path[1]).name} {path[1]}"
           expected.push("{row} its route is from its {source}, so only its customers get it")
         }
         else => {}
@@ -171,7 +171,7 @@ fn expected_lines(model: Model, network: u32) -> List<Text> {
   }
 
   neighbors = model.world.neighbors(network).sorted_by(
-    from => (model.world.cost(network, from), model.channel(from, network).heard().size, from)
+    from => (model.world.role(network, from).rank, model.channel(from, network).heard().size, from)
   )
   var lines: List<Text> = [heading]
   for wanted in ["won", "lost", "muted", "loop", "none", "down"] {
@@ -181,7 +181,7 @@ fn expected_lines(model: Model, network: u32) -> List<Text> {
       channel = model.channel(from, network)
       heard = channel.heard()
       path = if heard.is_empty() { "-" } else { worlds.path_words(heard) }
-      lines.push("{kind} {roles[model.world.cost(network, from)]} {from} {path} {reason}")
+      lines.push("{kind} {model.world.role(network, from).name} {from} {path} {reason}")
       if kind != "muted" and channel.faded(model.script, model.now) >= 1_000_000 {
         lines.push(expected_penalty(model, channel))
       }
@@ -214,18 +214,18 @@ fn expected_win(model: Model, winner: u32, to: u32) -> Text {
   })
 
   if rivals.is_empty() { return "the only usable route" }
-  cost = model.world.cost(to, winner)
-  alike = rivals.filter(from => model.world.cost(to, from) == cost)
-  if alike.is_empty() { return "the only usable route from a {roles[cost]}" }
+  role = model.world.role(to, winner)
+  alike = rivals.filter(from => model.world.role(to, from) == role)
+  if alike.is_empty() { return "the only usable route from a {role.name}" }
   if alike.all(from => model.channel(from, to).held.size > model.channel(winner, to).held.size) {
-    return "the shortest usable route from a {roles[cost]}"
+    return "the shortest usable route from a {role.name}"
   }
 
-  "the lowest number among the shortest usable routes from a {roles[cost]}"
+  "the lowest number among the shortest usable routes from a {role.name}"
 }
 
 fn expected_loss(model: Model, loser: u32, winner: u32, to: u32) -> Text {
-  (role, best_role) = (roles[model.world.cost(to, loser)], roles[model.world.cost(to, winner)])
+  (role, best_role) = (model.world.role(to, loser).name, model.world.role(to, winner).name)
   (hops, best_hops) = (model.channel(loser, to).held.size, model.channel(winner, to).held.size)
   if role != best_role {
     opening = if hops < best_hops { "shorter, but " } else { "" }
@@ -244,7 +244,7 @@ fn expected_silence(model: Model, from: u32, to: u32) -> Text {
   if not model.channel(from, to).letters.is_empty() { return "no offer at the moment" }
   path = model.paths().get(from) else return "it has no route to offer"
   expect not model.world.pays_its_way([to] + path)
-  source = "{roles[model.world.cost(from, path[1])]} {path[1]}"
+  source = "{model.world.role(from, path[1]).name} {path[1]}"
   "its route is from its {source}, so only its customers get it"
 }
 

@@ -8,7 +8,7 @@ fn logged(
   source: Str,
   networks: [u32],
   stop: simulation.Stop,
-  prefix: Str = worlds.block,
+  prefix: Str = worlds.usual_prefix,
 ) -> List<Text> {
   listed = scenario.parse(source)
   block = addr.parse_net(prefix) else panic("it's a block")
@@ -64,7 +64,7 @@ test "with no delay, a router decides in each round, and after starting up each 
     network 2
     network 3
     network 4
-    block {worlds.block} at 1
+    block {worlds.usual_prefix} at 1
     peer 1 with 3
     customer 1 of 2
     customer 2 of 3
@@ -98,7 +98,7 @@ test "a flap that finds the penalty at the ceiling adds nothing, and so has no l
     network 1
     network 2
     network 3
-    block {worlds.block} at 1
+    block {worlds.usual_prefix} at 1
     customer 1 of 2
     customer 2 of 3
     muting mute 800 ceiling 900 half-life 100ms

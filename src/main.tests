@@ -618,7 +618,7 @@ fn random_stop(edit rng: random.Rng, script: worlds.Script) -> (Text, simulation
 fn expected_row(model: ticking.Model, network: u32) -> Text {
   path = model.paths().get(network) else return "{network} no route"
   if path.size == 1 { return "{network} own block {network}" }
-  "{network} via {worlds.roles[model.world.cost(network, path[1])]} {worlds.path_words(path)}"
+  "{network} via {model.world.role(network, path[1]).name} {worlds.path_words(path)}"
 }
 
 test "show gives each block the ticking model's routes and stopping time" (seed: u64)

@@ -3,7 +3,11 @@ import ./ticking
 import ./tracing
 import ./worlds
 
-fn simulate_text(text: Str, stop: Stop = :when_quiet, prefix: Str = worlds.block) -> Simulation {
+fn simulate_text(
+  text: Str,
+  stop: Stop = :when_quiet,
+  prefix: Str = worlds.usual_prefix,
+) -> Simulation {
   block = addr.parse_net(prefix) else panic("it's a block")
   listed = scenario.parse(text)
   run(listed, block, stop, logged: List.filled_by(listed.networks.size, i => NetworkId(i)))
@@ -38,7 +42,7 @@ test "a customer doesn't carry traffic between its two providers" {
     network 1
     network 2
     network 3
-    block {worlds.block} at 1
+    block {worlds.usual_prefix} at 1
     customer 2 of 1
     customer 2 of 3
     """)

@@ -141,8 +141,8 @@ pub fn Model.paths(self) -> Map<u32, List<u32>> {
     if channel.held.is_empty() or channel.is_muted or @block.owners.has(to) { continue }
     path = [to] + channel.held
     if paths.get(to) is some(rival)
-        and (@world.cost(to, rival[1]), rival.size, rival[1])
-          < (@world.cost(to, from), path.size, from) {
+        and (@world.role(to, rival[1]).rank, rival.size, rival[1])
+          < (@world.role(to, from).rank, path.size, from) {
       continue
     }
 

@@ -3,8 +3,9 @@
 import random
 import time { format_duration }
 
-pub const block: Str = "192.0.2.0/24"
-const prefixes: List<Text> = [block, "192.0.2.0/25", "0.0.0.0/0", "2001:db8::/32"]
+// The prefix of the block in most scenarios that are written by hand.
+pub const usual_prefix: Str = "192.0.2.0/24"
+const prefixes: List<Text> = [usual_prefix, "192.0.2.0/25", "0.0.0.0/0", "2001:db8::/32"]
 
 // Unless they're peers, `a` is the customer of `b`.
 pub data Tie { a: u32, b: u32, are_peers: Bool }
@@ -276,12 +277,17 @@ pub fn World.pays(self, customer: u32, provider: u32) -> Bool {
   @ties.has(Tie { a: customer, b: provider, are_peers: false })
 }
 
-// These are in the order of `World.cost`.
-pub const roles: List<Text> = ["customer", "peer", "provider"]
+// The models' own roles, apart from the program's. The lowest rank is preferred.
+pub table Role | rank: Int {
+  customer     | 0
+  peer         | 1
+  provider     | 2
+}
 
-// 0 if the neighbor is a customer, 1 if it's a peer and 2 if it's a provider.
-pub fn World.cost(self, network: u32, neighbor: u32) -> Int {
-  if @pays(neighbor, network) { 0 } else if @pays(network, neighbor) { 2 } else { 1 }
+// What the neighbor is to the network.
+pub fn World.role(self, network: u32, neighbor: u32) -> Role {
+  if @pays(neighbor, network) { return :customer }
+  if @pays(network, neighbor) { :provider } else { :peer }
 }
 
 pub fn World.neighbors(self, network: u32) -> List<u32> {
@@ -317,7 +323,8 @@ pub fn World.settled_paths(self, routed: Block) -> Map<u32, List<u32>> {
       }
     }
 
-    best = offers.min_by(path => (@cost(path[0], path[1]), path.size, path[1])) else return paths
+    best =
+      offers.min_by(path => (@role(path[0], path[1]).rank, path.size, path[1])) else return paths
     paths[best[0]] = best
   }
 }
