@@ -1,24 +1,35 @@
-// These tests run the real main on a simulated machine.
+// Tests of the command as a whole: its options, what it refuses, and what all reports have in
+// common. Each report's own tests are in show.tests, explain.tests, journal.tests (for `log`) and
+// outages.tests, and those of the two notes are in starting_up.tests and wider_blocks.tests.
 import random
 import server/scenarios { CommandResult, run_command, start_command }
 import ./nesting
+import ./samples {
+  flapping_example, policy_example, repeated_steps, steered, transit_lists, two_uplinks,
+  uplink_example,
+}
 import ./ticking
 import ./tracing
 import ./worlds
 
-const policy_example: [u8] = embed "../examples/policy.txt"
-const flapping_example: [u8] = embed "../examples/flapping.txt"
-const uplink_example: [u8] = embed "../examples/uplink.txt"
-
-fn with_tool(scene: fn()) {
+// Runs the real main on a simulated machine. This and the next three serve those files too.
+pub fn with_tool(scene: fn()) {
   files = [("policy.txt", policy_example), ("flapping.txt", flapping_example)]
   scenarios.run(main, autostart: false, files: files, scene)
 }
 
-fn printed(lines: Str) -> CommandResult { CommandResult { stdout: "{lines}\n" } }
+pub fn printed(lines: Str) -> CommandResult { CommandResult { stdout: "{lines}\n" } }
 
-fn refused(message: Str) -> CommandResult {
+pub fn refused(message: Str) -> CommandResult {
   CommandResult { exit_code: 2, stderr: "routes: {message}\n" }
+}
+
+// Each block's heading, with the lines between it and the next blank one.
+pub fn headings_of(command: Str, input: Str) -> List<List<Text>> {
+  outcome = run_command(command, input: input)
+  expect outcome.exit_code == 0 and outcome.stderr == ""
+  paragraphs = worlds.squeezed_lines(outcome.stdout).split_where(line => line.is_empty())
+  paragraphs.filter_map(lines => if (try lines.first()).has('/') { copy lines } else { none })
 }
 
 test "show lists each network's route to each block" with scenarios {
@@ -386,21 +397,6 @@ test "log has a slow offer and its fast withdrawal arrive together, in order" wi
   })
 }
 
-const repeated_steps: Str = """
-  network 10
-  network 20
-  network 30
-  block 192.0.2.0/24 at 10
-  customer 10 of 20
-  customer 30 of 20
-  at 0ms delay 10 20 100ms
-  at 0ms delay 30 20 200ms
-  at 1000ms restore 10 20
-  at 2000ms drop 10 20
-  at 3000ms drop 10 20
-  at 4000ms restore 10 20
-  """
-
 test "log -n says when a session is already down or up, and leaves out others' delays"
     with scenarios {
   with_tool(() => {
@@ -604,17 +600,6 @@ test "if no session goes down or up after 0s, every report is as with muting off
   })
 }
 
-// A way for a run to stop, after the option that asks for it.
-fn random_stop(edit rng: random.Rng, script: worlds.Script) -> (Text, simulation.Stop) {
-  moment = rng.below(script.end + 100)
-  ways: List<(Text, simulation.Stop)> = [
-    ("", :when_quiet),
-    ("--settled", :when_settled),
-    ("--at {moment}ms", :at(moment)),
-  ]
-  ways[rng.below(ways.size)]
-}
-
 fn expected_row(model: ticking.Model, network: u32) -> Text {
   path = model.paths().get(network) else return "{network} no route"
   if path.size == 1 { return "{network} own block {network}" }
@@ -626,7 +611,7 @@ test "show gives each block the ticking model's routes and stopping time" (seed:
   var rng = random.new(seed)
   world = worlds.random_world(edit rng)
   script = world.random_script(edit rng).with_short_mutes()
-  (option, stop) = random_stop(edit rng, script)
+  (option, stop) = script.random_stop(edit rng)
   var expected = List<Text>()
   for block in world.blocks {
     model = ticking.run(world, block, script, stop)
@@ -651,7 +636,7 @@ test "every report notes an early end of starting up exactly when the ticking mo
   script = world.random_script(edit rng).with_short_mutes()
   ending = script.end_of_starting_up() else 1
   ways = [
-    random_stop(edit rng, script),
+    script.random_stop(edit rng),
     ("--at {ending - 1}ms", :at(ending - 1)),
     ("--at {ending}ms", :at(ending)),
   ]
@@ -890,7 +875,7 @@ test "every line of outages is as the model says, with or without -n" (seed: u64
   world = worlds.random_world(edit rng)
   script = world.random_script(edit rng).with_short_mutes()
   block = world.random_block(edit rng)
-  (option, stop) = random_stop(edit rng, script)
+  (option, stop) = script.random_stop(edit rng)
   chosen = world.numbers[rng.below(world.numbers.size)]
   views: List<(Text, List<u32>)> = [("", world.numbers), ("-n {chosen}", [chosen])]
   with_tool(() => {
@@ -905,23 +890,6 @@ test "every line of outages is as the model says, with or without -n" (seed: u64
     }
   })
 }
-
-// farm has two blocks, and two providers that are peers.
-const two_uplinks: Str = """
-  network 10 farm
-  network 20 elm
-  network 30 ash
-  network 40 oak
-  block 192.0.2.0/24 at farm
-  block 198.51.100.0/24 at farm
-  customer farm of elm
-  customer farm of ash
-  peer elm with ash
-  peer oak with ash
-
-  """
-
-const steered: Str = "{two_uplinks}offer 192.0.2.0/24 from farm to elm\n"
 
 test "a list steers its block, and leaves the network's other block alone" with scenarios {
   with_tool(() => {
@@ -975,28 +943,6 @@ test "outages blames policy while only chains that a list bars are up" with scen
       """)
   })
 }
-
-// elm and oak have lists for a block that they only pass on.
-const transit_lists: Str = """
-  network 10 farm
-  network 20 elm
-  network 30 ash
-  network 40 oak
-  network 50 yew
-  network 60 fir
-  block 192.0.2.0/24 at farm
-  customer farm of elm
-  customer elm of ash
-  peer elm with oak
-  customer yew of elm
-  customer oak of ash
-  customer yew of oak
-  customer fir of oak
-  offer 192.0.2.0/24 from elm to ash
-  offer 192.0.2.0/24 from 20 to 50
-  offer 192.0.2.0/24 from oak to fir
-
-  """
 
 test "a network may have a list for a block that it doesn't own" with scenarios {
   with_tool(() => {
@@ -1242,14 +1188,6 @@ test "outages alone gives a block a note, exactly if a wider one holds all of it
       expect headings_of("{command} -", input) == headings.map(lines => copy lines[..1])
     }
   })
-}
-
-// Each block's heading, with the lines between it and the next blank one.
-fn headings_of(command: Str, input: Str) -> List<List<Text>> {
-  outcome = run_command(command, input: input)
-  expect outcome.exit_code == 0 and outcome.stderr == ""
-  paragraphs = worlds.squeezed_lines(outcome.stdout).split_where(line => line.is_empty())
-  paragraphs.filter_map(lines => if (try lines.first()).has('/') { copy lines } else { none })
 }
 
 test "a block's report is the same as if it were the only block, but for a wider block's note" (

@@ -2,6 +2,7 @@
 // words, sends no messages, and calls none of the program's code.
 import random
 import time { format_duration }
+import ./simulation { Stop }
 
 // The prefix of the block in most scenarios that are written by hand.
 pub const usual_prefix: Str = "192.0.2.0/24"
@@ -221,6 +222,17 @@ fn World.storm_cues(self, edit rng: random.Rng) -> List<Cue> {
   }
 
   cues
+}
+
+// A way for a run to stop, after the option that asks for it.
+pub fn Script.random_stop(self, edit rng: random.Rng) -> (Text, Stop) {
+  moment = rng.below(@end + 100)
+  ways: List<(Text, Stop)> = [
+    ("", :when_quiet),
+    ("--settled", :when_settled),
+    ("--at {moment}ms", :at(moment)),
+  ]
+  ways[rng.below(ways.size)]
 }
 
 // The same script, with mutes that end soon enough to be waited out a millisecond at a time.
