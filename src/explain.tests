@@ -1,7 +1,257 @@
 import addr
 import random
+import server/scenarios { run_command }
+import ./main { printed, with_tool }
+import ./samples { steered, transit_lists }
 import ./ticking { Model }
 import ./worlds
+
+test "explain says why the shortest route lost" with scenarios {
+  with_tool(() => {
+    expect run_command("explain policy.txt -n atlas") == printed("""
+      192.0.2.0/24 at 40ms
+
+      atlas uses atlas > cedar > elm > farm
+        won   customer cedar  cedar > elm > farm     the only usable route from a customer
+        lost  peer farm       farm                   shorter, but a customer's route beats a peer's
+        lost  peer boreal     boreal > delta > farm  a customer's route beats a peer's
+
+      2001:db8::/32 at 20ms
+
+      atlas has no route
+        none  customer cedar  -  it has no route to offer
+        none  peer boreal     -  it has no route to offer
+        none  peer farm       -  its route is from its provider elm, so only its customers get it
+      """)
+  })
+}
+
+test "explain lists won, lost, muted, none and down in that order" with scenarios {
+  input = """
+    network 1
+    network 2
+    network 3
+    network 4
+    network 5
+    network 6
+    network 7
+    network 8
+    network 9
+    block 192.0.2.0/24 at 9
+    customer 9 of 2
+    customer 9 of 3
+    customer 3 of 4
+    customer 9 of 5
+    customer 9 of 6
+    customer 2 of 1
+    customer 4 of 1
+    customer 5 of 1
+    customer 6 of 1
+    peer 9 with 1
+    customer 7 of 1
+    peer 8 with 1
+    at 1m drop 5 1
+    at 2m restore 5 1
+    at 3m drop 5 1
+    at 4m restore 5 1
+    at 5m drop 5 1
+    at 6m restore 5 1
+    at 6m drop 6 1
+    """
+
+  with_tool(() => {
+    expect run_command("explain - -n 1", input: input) == printed("""
+      192.0.2.0/24 at 6m0.01s
+
+      1 uses 1 > 2 > 9
+        won    customer 2  2 > 9      the shortest usable route from a customer
+        lost   customer 4  4 > 3 > 9  longer: 3 hops against 2
+        lost   peer 9      9          shorter, but a customer's route beats a peer's
+        muted  customer 5  5 > 9      penalty 2619, muted until it's below 750 at 33m3.695s
+        none   customer 7  -          its route is from its provider 1, so only its customers get it
+        none   peer 8      -          its route is from its peer 1, so only its customers get it
+        down   customer 6  -          the session is down
+                                      penalty 999
+      """)
+  })
+}
+
+test "explain has an owner turn down another owner's route, and reject its own" with scenarios {
+  input = """
+    network 1
+    network 2
+    network 3
+    block 192.0.2.0/24 at 1
+    block 192.0.2.0/24 at 2
+    customer 1 of 2
+    customer 1 of 3
+    """
+
+  with_tool(() => {
+    expect run_command("explain - -n 1", input: input) == printed("""
+      192.0.2.0/24 at 20ms
+
+      1 owns the block
+        lost  provider 2  2      an owner needs no route
+        loop  provider 3  3 > 1  rejected, as it already contains 1
+      """)
+  })
+}
+
+test "a hub that regains its routes worst first ends up with the best" with scenarios {
+  var input = "network 1\n"
+  for peer in 2..=4 {
+    input.add("network {peer}\npeer {peer} with 1\nblock 192.0.2.0/24 at {peer}\n")
+    input.add("at 1s drop 1 {peer}\nat {6 - peer}s restore 1 {peer}\n")
+  }
+
+  with_tool(() => {
+    expect run_command("explain - -n 1", input: input) == printed("""
+      192.0.2.0/24 at 4.01s
+
+      1 uses 1 > 2
+        won   peer 2  2  the lowest number among the shortest usable routes from a peer
+                         penalty 997
+        lost  peer 3  3  a tie, which goes to the lower number: 2 before 3
+                         penalty 997
+        lost  peer 4  4  a tie, which goes to the lower number: 2 before 4
+                         penalty 997
+      """)
+  })
+}
+
+test "explain says when a mute will end" with scenarios {
+  with_tool(() => {
+    expect run_command("explain flapping.txt -n elm") == printed("""
+      192.0.2.0/24 at 6m0.01s
+
+      elm uses elm > delta > farm
+        won    peer delta      delta > farm          the only usable route from a peer
+        lost   provider cedar  cedar > atlas > farm  a peer's route beats a provider's
+                                                     penalty 1742
+        muted  customer farm   farm                  penalty 2619, muted until it's below 750 at 33m3.695s
+      """)
+  })
+}
+
+test "explain says when a slow offer is due" with scenarios {
+  input = """
+    network 1
+    network 2
+    network 3
+    block 192.0.2.0/24 at 1
+    customer 1 of 2
+    customer 2 of 3
+    peer 1 with 3
+    at 0s delay 2 3 5s
+    """
+
+  with_tool(() => {
+    expect run_command("explain - -n 3 --at 1s", input: input) == printed("""
+      192.0.2.0/24 at 1s
+
+      3 uses 3 > 1
+        won   peer 1      1  the only usable route
+        none  customer 2  -  no offer at the moment
+                             an update is due at 5.01s
+      """)
+  })
+}
+
+test "explain says who is left off a list, and a flap costs them no penalty" with scenarios {
+  input = "{steered}at 1m drop farm ash\nat 2m restore farm ash\n"
+  with_tool(() => {
+    expect run_command("explain - -n ash -b 192.0.2.0/24", input: input) == printed("""
+      192.0.2.0/24 at 2m0.01s
+
+      ash uses ash > elm > farm
+        won   peer elm       elm > farm  the only usable route
+        none  customer farm  -           it leaves ash off its list for this block
+        none  peer oak       -           it has no route to offer
+      """)
+  })
+}
+
+test "explain doesn't blame the list of a network that has no route" with scenarios {
+  input = "{transit_lists}at 1m drop elm ash\n"
+  with_tool(() => {
+    expect run_command("explain - -n yew", input: input) == printed("""
+      192.0.2.0/24 at 1m0.02s
+
+      yew uses yew > elm > farm
+        won   provider elm  elm > farm  the only usable route
+        none  provider oak  -           it has no route to offer
+      """)
+  })
+}
+
+test "explain gives the neighbors of a hub that never hears of the block their reason"
+    with scenarios {
+  input = """
+    network 1 hub
+    network 2 farm
+    network 3 elm
+    network 4
+    network 5
+    block 192.0.2.0/24 at farm
+    customer farm of hub
+    customer farm of elm
+    customer 4 of hub
+    customer 5 of hub
+    offer 192.0.2.0/24 from farm to elm
+    """
+
+  with_tool(() => {
+    expect run_command("explain -", input: input) == printed("""
+      192.0.2.0/24 at 20ms
+
+      hub has no route
+        none  customer farm  -  it leaves hub off its list for this block
+        none  customer 4     -  it has no route to offer
+        none  customer 5     -  it has no route to offer
+
+      farm owns the block
+        loop  provider elm  elm > farm  rejected, as it already contains farm
+        none  provider hub  -           it has no route to offer
+
+      elm uses elm > farm
+        won  customer farm  farm  the only usable route
+
+      4 has no route
+        none  provider hub  -  it has no route to offer
+
+      5 has no route
+        none  provider hub  -  it has no route to offer
+      """)
+  })
+}
+
+test "explain goes by a neighbor's latest route, after it has fallen back on a peer"
+    with scenarios {
+  input = """
+    network 1 farm
+    network 2 elm
+    network 3 ash
+    network 4 top
+    block 192.0.2.0/24 at farm
+    customer farm of elm
+    customer farm of ash
+    peer elm with ash
+    customer elm of top
+    offer 192.0.2.0/24 from elm to top
+    at 1m drop farm elm
+    """
+
+  with_tool(() => {
+    expect run_command("explain - -n top", input: input) == printed("""
+      192.0.2.0/24 at 1m0.02s
+
+      top has no route
+        none  customer elm  -  its route is from its peer ash, so only its customers get it
+                               penalty 999
+      """)
+  })
+}
 
 // The explanation's lines, with each run of spaces as one.
 fn explained(
