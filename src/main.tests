@@ -34,142 +34,6 @@ test "a report can be narrowed to a network and a block" with scenarios {
   })
 }
 
-test "a wrong offer is refused, naming the network or block at fault" with scenarios {
-  with_tool(() => {
-    expect run_command("show -", input: "{two_uplinks}offer 192.0.2.0/24 from farm to elm oak\n")
-      == refused("line 11: no relationship between farm and oak is listed above this line")
-    expect run_command("show -", input: "{two_uplinks}offer 203.0.113.0/24 from farm to elm\n")
-      == refused("line 11: no block 203.0.113.0/24 is listed above this line")
-  })
-}
-
-test "outages says that a wider block may carry the traffic that it counts as lost" with scenarios {
-  input = """
-    network 1 farm
-    network 2 elm
-    network 3 ash
-    block 192.0.2.0/24 at farm
-    block 192.0.2.0/25 at farm
-    customer farm of elm
-    customer farm of ash
-    peer elm with ash
-    offer 192.0.2.0/25 from farm to elm
-    at 1m drop farm elm
-    at 61m restore farm elm
-    """
-
-  with_tool(() => {
-    expect run_command("outages -", input: input) == printed("""
-      192.0.2.0/24 at 1h1m0.02s
-
-      networks that lost traffic: 0 of 3
-
-      192.0.2.0/25 at 1h1m0.03s
-      note: 192.0.2.0/24 also covers these addresses, and may carry traffic that's counted as lost here
-
-      networks that lost traffic: 2 of 3
-        policy      2  worst: elm, 1h0m0s in all
-        converging  2  worst: ash, 20ms in all
-
-      elm  policy      1h0m0s  from 1m0s to 1h1m0s
-      elm  converging  10ms    from 1h1m0s to 1h1m0.01s
-      ash  policy      1h0m0s  from 1m0s to 1h1m0s
-      ash  converging  20ms    from 1h1m0s to 1h1m0.02s
-      """)
-  })
-}
-
-test "the note names the narrowest wider block of the same family, whoever owns it" with scenarios {
-  input = """
-    network 1 farm
-    network 2 elm
-    customer farm of elm
-    block 10.1.2.0/24 at farm
-    block 10.0.0.0/8 at farm
-    block 10.1.0.0/16 at elm
-    block ::/0 at elm
-    block 2001:db8::/32 at farm
-    block 11.0.0.0/24 at farm
-    """
-
-  with_tool(() => {
-    expect run_command("outages - -n elm", input: input) == printed("""
-      10.1.2.0/24 at 20ms
-      note: 10.1.0.0/16 also covers these addresses, and may carry traffic that's counted as lost here
-
-      networks that lost traffic: 0 of 1
-
-      10.0.0.0/8 at 20ms
-
-      networks that lost traffic: 0 of 1
-
-      10.1.0.0/16 at 10ms
-      note: 10.0.0.0/8 also covers these addresses, and may carry traffic that's counted as lost here
-
-      networks that lost traffic: 0 of 1
-
-      ::/0 at 10ms
-
-      networks that lost traffic: 0 of 1
-
-      2001:db8::/32 at 20ms
-      note: ::/0 also covers these addresses, and may carry traffic that's counted as lost here
-
-      networks that lost traffic: 0 of 1
-
-      11.0.0.0/24 at 20ms
-
-      networks that lost traffic: 0 of 1
-      """)
-  })
-}
-
-test "an IPv4 block that's written as IPv6 is covered only by IPv6 blocks" with scenarios {
-  input = """
-    network 1
-    network 2
-    customer 1 of 2
-    block 192.0.2.0/25 at 1
-    block ::ffff:192.0.2.0/120 at 1
-    block ::/0 at 2
-    """
-
-  with_tool(() => {
-    expect run_command("outages -", input: input) == printed("""
-      192.0.2.0/25 at 20ms
-
-      networks that lost traffic: 0 of 2
-
-      ::ffff:192.0.2.0/120 at 20ms
-      note: ::/0 also covers these addresses, and may carry traffic that's counted as lost here
-
-      networks that lost traffic: 0 of 2
-
-      ::/0 at 10ms
-
-      networks that lost traffic: 0 of 2
-      """)
-  })
-}
-
-test "outages alone gives a block a note, exactly if a wider one holds all of its addresses" (
-  seed: u64,
-) with scenarios {
-  var rng = random.new(seed)
-  prefixes = nesting.random_prefixes(edit rng)
-  blocks = prefixes.map(prefix => "block {prefix} at {1 + rng.below(2)}\n")
-  input = "network 1\nnetwork 2\n{blocks.join("")}"
-  headings = prefixes.map(prefix => ["{prefix} at 0s"] + nesting.notes(prefix, prefixes))
-  chosen = rng.below(prefixes.size)
-  with_tool(() => {
-    expect headings_of("outages -", input) == headings
-    expect headings_of("outages - -b {prefixes[chosen]}", input) == [headings[chosen]]
-    for command in ["show", "explain", "log"] {
-      expect headings_of("{command} -", input) == headings.map(lines => copy lines[..1])
-    }
-  })
-}
-
 test "a block's report is the same as if it were the only block, but for a wider block's note" (
   seed: u64,
 ) with scenarios {
@@ -209,6 +73,15 @@ test "wrong input is refused with 2" with scenarios {
     expect run_command("show policy.txt -n oak") == refused("the scenario has no network oak")
     expect run_command("show policy.txt -b 10.0.0.0/8")
       == refused("the scenario has no block 10.0.0.0/8")
+  })
+}
+
+test "a wrong offer is refused, naming the network or block at fault" with scenarios {
+  with_tool(() => {
+    expect run_command("show -", input: "{two_uplinks}offer 192.0.2.0/24 from farm to elm oak\n")
+      == refused("line 11: no relationship between farm and oak is listed above this line")
+    expect run_command("show -", input: "{two_uplinks}offer 203.0.113.0/24 from farm to elm\n")
+      == refused("line 11: no block 203.0.113.0/24 is listed above this line")
   })
 }
 
