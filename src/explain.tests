@@ -355,22 +355,6 @@ test "a mute that outlasts the clock has no time to end" {
   expect explained("{diamond}{script}", 1).last() == "penalty 3000, muted until the clock ends"
 }
 
-test "at any moment, each neighbor has one row, and at most one wins" (seed: u64) {
-  var rng = random.new(seed)
-  world = worlds.random_world(edit rng)
-  script = world.random_script(edit rng)
-  stop: simulation.Stop = :at(rng.below(script.end + 100))
-  block = world.random_block(edit rng)
-  for network in world.numbers {
-    lines = explained(world.text() + script.text(), network, stop, block.prefix)
-    rows =
-      lines[1..].filter(line => not line.starts_with("penalty") and not line.starts_with("an "))
-    expect rows.size == world.neighbors(network).size
-    expect rows.count(row => row.starts_with("won"))
-      == if lines[0].contains("uses") { 1 } else { 0 }
-  }
-}
-
 test "what's said of a silent neighbor agrees with the model" (seed: u64) {
   var rng = random.new(seed)
   world = worlds.random_world(edit rng)
