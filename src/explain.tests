@@ -3,7 +3,9 @@ import random
 import server/scenarios { run_command }
 import ./main { printed, with_tool }
 import ./samples { steered, transit_lists }
+import ./settling
 import ./ticking { Model }
+import ./wording
 import ./worlds
 
 test "explain says why the shortest route lost" with scenarios {
@@ -263,7 +265,7 @@ fn explained(
   listed = scenario.parse(text)
   outcome = simulation.run(listed, addr.parse_net(prefix) else panic("it's a block"), stop)
   id = listed.find("{network}") else panic("it's listed")
-  worlds.squeezed_lines(network_text(listed, outcome, id))
+  wording.squeezed_lines(network_text(listed, outcome, id))
 }
 
 // 1 reaches 5's block through its providers 2 and 3, and by a longer way through 4.
@@ -359,7 +361,7 @@ test "what's said of a silent neighbor agrees with the model" (seed: u64) {
   var rng = random.new(seed)
   world = worlds.random_world(edit rng)
   block = world.random_block(edit rng)
-  paths = world.settled_paths(block)
+  paths = settling.paths(world, block)
   for network in world.numbers {
     var expected = List<Text>()
     for neighbor in world.neighbors(network) {
@@ -401,7 +403,7 @@ fn expected_lines(model: Model, network: u32) -> List<Text> {
   heading = match model.paths().get(network) {
     none => "{network} has no route"
     some([_]) => "{network} owns the block"
-    some(path) => "{network} uses {worlds.path_words(path)}"
+    some(path) => "{network} uses {wording.path_words(path)}"
   }
 
   neighbors = model.world.neighbors(network).sorted_by(
@@ -414,14 +416,14 @@ fn expected_lines(model: Model, network: u32) -> List<Text> {
       if kind != wanted { continue }
       channel = model.channel(from, network)
       heard = channel.heard()
-      path = if heard.is_empty() { "-" } else { worlds.path_words(heard) }
+      path = if heard.is_empty() { "-" } else { wording.path_words(heard) }
       lines.push("{kind} {model.world.role(network, from).name} {from} {path} {reason}")
       if kind != "muted" and channel.faded(model.script, model.now) >= 1_000_000 {
         lines.push(expected_penalty(model, channel))
       }
 
       if channel.letters.first() is some(letter) {
-        lines.push("an update is due at {worlds.time_words(letter.due)}")
+        lines.push("an update is due at {wording.time_words(letter.due)}")
       }
     }
   }
@@ -486,5 +488,5 @@ fn expected_penalty(model: Model, channel: ticking.Channel) -> Text {
   penalty = "penalty {channel.faded(model.script, model.now) / 1_000_000}"
   if not channel.is_muted { return penalty }
   reuse = model.script.muting?.reuse else panic("it's muted")
-  "{penalty}, muted until it's below {reuse} at {worlds.time_words(channel.mute_end(model.script))}"
+  "{penalty}, muted until it's below {reuse} at {wording.time_words(channel.mute_end(model.script))}"
 }

@@ -5,6 +5,7 @@ import ./main { printed, with_tool }
 import ./samples { repeated_steps, transit_lists }
 import ./simulation
 import ./ticking
+import ./wording
 import ./worlds
 
 test "log follows a route through a flap, a mute and its return" with scenarios {
@@ -202,7 +203,7 @@ fn logged(
   block = addr.parse_net(prefix) else panic("it's a block")
   ids = networks.map(number => listed.find("{number}") else panic("it's listed"))
   outcome = simulation.run(listed, block, stop, ids)
-  lines = worlds.squeezed_lines(text(listed, outcome.recorder.entries))
+  lines = wording.squeezed_lines(text(listed, outcome.recorder.entries))
 
   // A run holds no event that its log leaves out.
   expect outcome.recorder.entries.size == lines.size

@@ -5,6 +5,7 @@ import random
 import server/scenarios { CommandResult, run_command, start_command }
 import ./nesting
 import ./samples { flapping_example, policy_example, repeated_steps, two_uplinks }
+import ./wording
 import ./worlds
 
 // Runs the real main on a simulated machine. This and the next three serve those files too.
@@ -23,7 +24,7 @@ pub fn refused(message: Str) -> CommandResult {
 pub fn headings_of(command: Str, input: Str) -> List<List<Text>> {
   outcome = run_command(command, input: input)
   expect outcome.exit_code == 0 and outcome.stderr == ""
-  paragraphs = worlds.squeezed_lines(outcome.stdout).split_where(line => line.is_empty())
+  paragraphs = wording.squeezed_lines(outcome.stdout).split_where(line => line.is_empty())
   paragraphs.filter_map(lines => if (try lines.first()).has('/') { copy lines } else { none })
 }
 

@@ -4,6 +4,7 @@ import server/scenarios { run_command }
 import ./main { printed, refused, with_tool }
 import ./samples { steered, uplink_example }
 import ./tracing
+import ./wording
 import ./worlds
 
 test "outages gives a row for each cause in turn, and with --settled a mute's whole cost"
@@ -252,7 +253,7 @@ test "every line of outages is as the model says, with or without -n" (seed: u64
         input: world.text() + script.text(),
       )
       expect outcome.exit_code == 0 and outcome.stderr == ""
-      expect worlds.squeezed_lines(outcome.stdout)
+      expect wording.squeezed_lines(outcome.stdout)
         == tracing.report(world, block, script, stop, networks)
     }
   })

@@ -4,6 +4,7 @@ import server/scenarios { run_command }
 import ./main { printed, refused, with_tool }
 import ./samples { flapping_example, steered, transit_lists }
 import ./ticking
+import ./wording
 import ./worlds
 
 test "show lists each network's route to each block" with scenarios {
@@ -101,7 +102,7 @@ test "a network may have a list for a block that it doesn't own" with scenarios 
 fn expected_row(model: ticking.Model, network: u32) -> Text {
   path = model.paths().get(network) else return "{network} no route"
   if path.size == 1 { return "{network} own block {network}" }
-  "{network} via {model.world.role(network, path[1]).name} {worlds.path_words(path)}"
+  "{network} via {model.world.role(network, path[1]).name} {wording.path_words(path)}"
 }
 
 test "show gives each block the ticking model's routes and stopping time" (seed: u64)
@@ -122,6 +123,6 @@ test "show gives each block the ticking model's routes and stopping time" (seed:
   with_tool(() => {
     outcome = run_command("show - {option}", input: world.text() + script.text())
     expect outcome.exit_code == 0 and outcome.stderr == ""
-    expect worlds.squeezed_lines(outcome.stdout) == expected
+    expect wording.squeezed_lines(outcome.stdout) == expected
   })
 }

@@ -1,4 +1,5 @@
 import random
+import ./settling
 import ./ticking
 import ./tracing
 import ./worlds
@@ -55,7 +56,7 @@ test "routes settle where the model says" (seed: u64) {
   world = worlds.random_world(edit rng)
   for block in world.blocks {
     expect simulate_text(world.text(), :when_settled, block.prefix).paths()
-      == world.settled_paths(block)
+      == settling.paths(world, block)
   }
 }
 
@@ -67,7 +68,7 @@ test "after any drops and delays, routes settle as if the lost sessions had neve
   script = world.random_script(edit rng)
   for block in world.blocks {
     expect simulate_text(world.text() + script.text(), :when_settled, block.prefix).paths()
-      == world.after(script).settled_paths(block)
+      == settling.paths(settling.world_after(world, script), block)
   }
 }
 
@@ -126,7 +127,7 @@ test "once a run is quiet, no route crosses a dropped session, even one that's n
   var rng = random.new(seed)
   world = worlds.random_world(edit rng)
   script = world.random_script(edit rng)
-  left = world.after(script)
+  left = settling.world_after(world, script)
   for block in world.blocks {
     for node in simulate_text(world.text() + script.text(), :when_quiet, block.prefix).nodes.items {
       for neighbor in node.router.neighbors {

@@ -1,7 +1,8 @@
 // A slow model of a whole run, which visits every millisecond and has no timers. It follows the
 // spec and NOTES.md, and calls none of the program's code.
 import ./simulation { Stop }
-import ./worlds { Block, Cue, Script, World, path_words, time_words }
+import ./wording { path_words, time_words }
+import ./worlds { Block, Cue, Script, World }
 
 // An empty path is a withdrawal, or no route.
 pub data Letter { due: Int, path: List<u32> }

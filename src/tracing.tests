@@ -3,7 +3,8 @@
 import ./nesting
 import ./simulation { Stop }
 import ./ticking { Model }
-import ./worlds { Block, Script, World, time_words }
+import ./wording { time_words }
+import ./worlds { Block, Script, World }
 
 // For each network, at each millisecond of the run: why its traffic doesn't arrive, if it doesn't.
 pub fn fates(world: World, block: Block, script: Script, stop: Stop) -> List<List<Text?>> {

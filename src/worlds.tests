@@ -1,7 +1,6 @@
-// Random scenarios, and a model of where their routes should settle. The model follows the spec's
-// words, sends no messages, and calls none of the program's code.
+// Random scenarios: how they're drawn, their text, and the plain facts that the models ask of them.
+// This calls none of the program's code.
 import random
-import time { format_duration }
 import ./simulation { Stop }
 
 // The prefix of the block in most scenarios that are written by hand.
@@ -274,17 +273,6 @@ pub fn Script.text(self) -> Text {
   text
 }
 
-// The world without the sessions that the script leaves dropped.
-pub fn World.after(self, script: Script) -> World {
-  var dropped = Set<Tie>()
-  for cue in script.cues.sorted_by(cue => cue.time) {
-    if cue.act is :drop { _ = dropped.add(cue.tie) }
-    if cue.act is :restore { _ = dropped.swap_remove(cue.tie) }
-  }
-
-  World { ..self, ties: @ties.filter(tie => not dropped.has(tie)) }
-}
-
 pub fn World.pays(self, customer: u32, provider: u32) -> Bool {
   @ties.has(Tie { a: customer, b: provider, are_peers: false })
 }
@@ -319,33 +307,4 @@ pub fn World.pays_its_way(self, path: [u32]) -> Bool {
   }
 
   true
-}
-
-// A path only gets worse as it's passed on, so the best one that's on offer anywhere is final.
-pub fn World.settled_paths(self, routed: Block) -> Map<u32, List<u32>> {
-  var paths = Map<u32, List<u32>>()
-  for owner in routed.owners { paths[owner] = [owner] }
-  loop {
-    var offers = List<List<u32>>()
-    for network, path in paths {
-      for neighbor in @neighbors(network) {
-        if routed.leaves_off(network, neighbor) { continue }
-        longer = [neighbor] + path
-        if not paths.has(neighbor) and @pays_its_way(longer) { offers.push(longer) }
-      }
-    }
-
-    best =
-      offers.min_by(path => (@role(path[0], path[1]).rank, path.size, path[1])) else return paths
-    paths[best[0]] = best
-  }
-}
-
-// How reports print a path and a time.
-pub fn path_words(path: [u32]) -> Text { path.map(hop => "{hop}").join(" > ") }
-pub fn time_words(millis: Int) -> Text { format_duration(Duration.from_ms(millis)) }
-
-// A report's lines, with each run of spaces as one.
-pub fn squeezed_lines(report: Str) -> List<Text> {
-  report.lines().map(line => line.words().list().join(" "))
 }
