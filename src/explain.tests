@@ -387,13 +387,11 @@ test "wherever a run stops, every line of its explanation is as the ticking mode
   seed: u64,
 ) {
   var rng = random.new(seed)
-  world = worlds.random_world(edit rng)
-  script = world.random_script(edit rng)
-  block = world.random_block(edit rng)
-  stop = each(simulation.Stop.when_quiet, simulation.Stop.at(rng.below(script.end + 100)))
-  model = ticking.run(world, block, script, stop)
-  for network in world.numbers {
-    expect explained(world.text() + script.text(), network, stop, block.prefix)
+  trial = worlds.random_trial(edit rng)
+  stop = each(simulation.Stop.when_quiet, simulation.Stop.at(rng.below(trial.script.end + 100)))
+  model = ticking.run(trial, stop)
+  for network in trial.world.numbers {
+    expect explained(trial.text(), network, stop, trial.block.prefix)
       == expected_lines(model, network)
   }
 }

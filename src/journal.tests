@@ -212,12 +212,10 @@ fn logged(
 
 test "the log has just the ticking model's lines, in an order that the model allows" (seed: u64) {
   var rng = random.new(seed)
-  world = worlds.random_world(edit rng)
-  script = world.random_script(edit rng)
-  block = world.random_block(edit rng)
-  stop = each(simulation.Stop.when_quiet, simulation.Stop.at(rng.below(script.end + 300)))
-  var expected = copy ticking.run(world, block, script, stop).diary.lines
-  for line in logged(world.text() + script.text(), world.numbers, stop, block.prefix) {
+  trial = worlds.random_trial(edit rng)
+  stop = each(simulation.Stop.when_quiet, simulation.Stop.at(rng.below(trial.script.end + 300)))
+  var expected = copy ticking.run(trial, stop).diary.lines
+  for line in logged(trial.text(), trial.world.numbers, stop, trial.block.prefix) {
     at = expected.find_where(next => next.text == line) else panic("the model lacks `{line}`")
     found = expected.remove(at)
     expect expected[..at].filter(ahead => ahead.stage < found.stage or ahead.about == found.about)
@@ -238,13 +236,11 @@ fn concerns(line: Str, network: Str) -> Bool {
 
 test "a network's log is every drop and restore, and its own delays and lines" (seed: u64) {
   var rng = random.new(seed)
-  world = worlds.random_world(edit rng)
-  source = world.text() + world.random_script(edit rng).text()
-  prefix = world.random_block(edit rng).prefix
-  network = world.numbers[rng.below(world.numbers.size)]
-  expected =
-    logged(source, world.numbers, :when_quiet, prefix).filter(line => concerns(line, "{network}"))
-  expect logged(source, [network], :when_quiet, prefix) == expected
+  trial = worlds.random_trial(edit rng)
+  network = trial.world.random_network(edit rng)
+  expected = logged(trial.text(), trial.world.numbers, :when_quiet, trial.block.prefix)
+    .filter(line => concerns(line, "{network}"))
+  expect logged(trial.text(), [network], :when_quiet, trial.block.prefix) == expected
 }
 
 test "with no delay, a router decides in each round, and after starting up each new path is a flap" {

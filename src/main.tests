@@ -39,27 +39,26 @@ test "a block's report is the same as if it were the only block, but for a wider
   seed: u64,
 ) with scenarios {
   var rng = random.new(seed)
-  world = worlds.random_world(edit rng)
-  steps = world.random_script(edit rng).text()
+  trial = worlds.random_trial(edit rng)
   command = ["show", "explain", "log", "outages"][rng.below(4)]
   with_tool(() => {
     var reports = List<Text>()
-    for block in world.blocks {
-      alone =
-        run_command("{command} -", input: worlds.World { ..world, blocks: [block] }.text() + steps)
+    for block in trial.world.blocks {
+      world = worlds.World { ..trial.world, blocks: [block] }
+      alone = run_command("{command} -", input: world.text() + trial.script.text())
       var report = alone.stdout
       if command == "outages" {
-        for note in nesting.notes(block.prefix, world.prefixes()) {
+        for note in nesting.notes(block.prefix, trial.world.prefixes()) {
           report.insert(report.find_bytes("\n\n") else panic("it has a heading"), "\n{note}")
         }
       }
 
-      expect run_command("{command} - -b {block.prefix}", input: world.text() + steps)
+      expect run_command("{command} - -b {block.prefix}", input: trial.text())
         == CommandResult { ..alone, stdout: report }
       reports.push(report)
     }
 
-    expect run_command("{command} -", input: world.text() + steps)
+    expect run_command("{command} -", input: trial.text())
       == CommandResult { stdout: reports.join("\n") }
   })
 }

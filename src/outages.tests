@@ -240,21 +240,16 @@ test "outages blames policy while only chains that a list bars are up" with scen
 
 test "every line of outages is as the model says, with or without -n" (seed: u64) with scenarios {
   var rng = random.new(seed)
-  world = worlds.random_world(edit rng)
-  script = world.random_script(edit rng).with_short_mutes()
-  block = world.random_block(edit rng)
-  (option, stop) = script.random_stop(edit rng)
-  chosen = world.numbers[rng.below(world.numbers.size)]
-  views: List<(Text, List<u32>)> = [("", world.numbers), ("-n {chosen}", [chosen])]
+  trial = worlds.random_trial(edit rng).with_short_mutes()
+  (option, stop) = trial.script.random_stop(edit rng)
+  chosen = trial.world.random_network(edit rng)
+  views: List<(Text, List<u32>)> = [("", trial.world.numbers), ("-n {chosen}", [chosen])]
   with_tool(() => {
     for (narrowing, networks) in views {
-      outcome = run_command(
-        "outages - -b {block.prefix} {option} {narrowing}",
-        input: world.text() + script.text(),
-      )
+      outcome =
+        run_command("outages - -b {trial.block.prefix} {option} {narrowing}", input: trial.text())
       expect outcome.exit_code == 0 and outcome.stderr == ""
-      expect wording.squeezed_lines(outcome.stdout)
-        == tracing.report(world, block, script, stop, networks)
+      expect wording.squeezed_lines(outcome.stdout) == tracing.report(trial, stop, networks)
     }
   })
 }

@@ -108,20 +108,19 @@ fn expected_row(model: ticking.Model, network: u32) -> Text {
 test "show gives each block the ticking model's routes and stopping time" (seed: u64)
     with scenarios {
   var rng = random.new(seed)
-  world = worlds.random_world(edit rng)
-  script = world.random_script(edit rng).with_short_mutes()
-  (option, stop) = script.random_stop(edit rng)
+  trial = worlds.random_trial(edit rng).with_short_mutes()
+  (option, stop) = trial.script.random_stop(edit rng)
   var expected = List<Text>()
-  for block in world.blocks {
-    model = ticking.run(world, block, script, stop)
+  for one in trial.per_block() {
+    model = ticking.run(one, stop)
     if not expected.is_empty() { expected.push("") }
     expected.append(model.heading())
     expected.push("")
-    for network in world.numbers { expected.push(expected_row(model, network)) }
+    for network in trial.world.numbers { expected.push(expected_row(model, network)) }
   }
 
   with_tool(() => {
-    outcome = run_command("show - {option}", input: world.text() + script.text())
+    outcome = run_command("show - {option}", input: trial.text())
     expect outcome.exit_code == 0 and outcome.stderr == ""
     expect wording.squeezed_lines(outcome.stdout) == expected
   })

@@ -64,59 +64,49 @@ test "after any drops and delays, routes settle as if the lost sessions had neve
   seed: u64,
 ) {
   var rng = random.new(seed)
-  world = worlds.random_world(edit rng)
-  script = world.random_script(edit rng)
-  for block in world.blocks {
-    expect simulate_text(world.text() + script.text(), :when_settled, block.prefix).paths()
-      == settling.paths(settling.world_after(world, script), block)
+  for trial in worlds.random_trial(edit rng).per_block() {
+    expect simulate_text(trial.text(), :when_settled, trial.block.prefix).paths()
+      == settling.paths(settling.world_after(trial.world, trial.script), trial.block)
   }
 }
 
 test "at no moment does a path go unpaid or use a session that was never listed" (seed: u64) {
   var rng = random.new(seed)
-  world = worlds.random_world(edit rng)
-  script = world.random_script(edit rng)
-  block = world.random_block(edit rng)
-  moment = rng.below(script.end + 50)
-  for _, path in simulate_text(world.text() + script.text(), :at(moment), block.prefix).paths() {
-    expect world.pays_its_way(path) and block.owners.has(path[path.size - 1])
-    for i in 1..path.size { expect world.neighbors(path[i]).has(path[i - 1]) }
+  trial = worlds.random_trial(edit rng)
+  moment = rng.below(trial.script.end + 50)
+  for _, path in simulate_text(trial.text(), :at(moment), trial.block.prefix).paths() {
+    expect trial.world.pays_its_way(path) and trial.block.owners.has(path[path.size - 1])
+    for i in 1..path.size { expect trial.world.neighbors(path[i]).has(path[i - 1]) }
   }
 }
 
 test "a neighbor that's left off never gets a message, a penalty or a mute" (seed: u64) {
   var rng = random.new(seed)
-  world = worlds.random_world(edit rng)
-  script = world.random_script(edit rng)
-  for block in world.blocks {
-    simulation = simulate_text(world.text() + script.text(), :when_settled, block.prefix)
+  for trial in worlds.random_trial(edit rng).per_block() {
+    simulation = simulate_text(trial.text(), :when_settled, trial.block.prefix)
     for entry in simulation.recorder.entries {
       :news(network, :heard(from, _) | :penalized(from, _) | :muted(from)) =
         entry.happening else continue
-      expect not block.leaves_off(from, simulation.router(network).number)
+      expect not trial.block.leaves_off(from, simulation.router(network).number)
     }
   }
 }
 
 test "in the middle of a script, every route and mute is as the ticking model says" (seed: u64) {
   var rng = random.new(seed)
-  world = worlds.random_world(edit rng)
-  script = world.random_script(edit rng)
-  moment = rng.below(script.end + 100)
-  block = world.random_block(edit rng)
-  simulation = simulate_text(world.text() + script.text(), :at(moment), block.prefix)
-  expect simulation.snapshot() == ticking.run(world, block, script, :at(moment)).snapshot()
+  trial = worlds.random_trial(edit rng)
+  moment = rng.below(trial.script.end + 100)
+  simulation = simulate_text(trial.text(), :at(moment), trial.block.prefix)
+  expect simulation.snapshot() == ticking.run(trial, :at(moment)).snapshot()
 }
 
 test "a run stops at the model's first quiet or settled moment" (seed: u64) {
   var rng = random.new(seed)
-  world = worlds.random_world(edit rng)
-  var script = world.random_script(edit rng)
-  block = world.random_block(edit rng)
+  var trial = worlds.random_trial(edit rng)
   stop = each(Stop.when_quiet, Stop.when_settled)
-  if stop is :when_settled { script = script.with_short_mutes() }
-  simulation = simulate_text(world.text() + script.text(), stop, block.prefix)
-  model = ticking.run(world, block, script, stop)
+  if stop is :when_settled { trial = trial.with_short_mutes() }
+  simulation = simulate_text(trial.text(), stop, trial.block.prefix)
+  model = ticking.run(trial, stop)
   expect simulation.now == model.now
   expect simulation.snapshot() == model.snapshot()
 }
@@ -125,15 +115,13 @@ test "once a run is quiet, no route crosses a dropped session, even one that's n
   seed: u64,
 ) {
   var rng = random.new(seed)
-  world = worlds.random_world(edit rng)
-  script = world.random_script(edit rng)
-  left = settling.world_after(world, script)
-  for block in world.blocks {
-    for node in simulate_text(world.text() + script.text(), :when_quiet, block.prefix).nodes.items {
+  for trial in worlds.random_trial(edit rng).per_block() {
+    left = settling.world_after(trial.world, trial.script)
+    for node in simulate_text(trial.text(), :when_quiet, trial.block.prefix).nodes.items {
       for neighbor in node.router.neighbors {
         :accepted(route) | :rejected(route) = neighbor.heard else continue
         path = [node.router.number] + route.hops.value
-        expect path[1] == neighbor.number and block.owners.has(path[path.size - 1])
+        expect path[1] == neighbor.number and trial.block.owners.has(path[path.size - 1])
         for i in 1..path.size { expect left.neighbors(path[i]).has(path[i - 1]) }
       }
     }
@@ -142,11 +130,9 @@ test "once a run is quiet, no route crosses a dropped session, even one that's n
 
 test "the journal has each change of route and each mute, at the model's millisecond" (seed: u64) {
   var rng = random.new(seed)
-  world = worlds.random_world(edit rng)
-  script = world.random_script(edit rng)
-  block = world.random_block(edit rng)
-  simulation = simulate_text(world.text() + script.text(), :at(script.end + 200), block.prefix)
-  var replayed = ticking.Snapshot {}, model = ticking.start(world, block, script)
+  trial = worlds.random_trial(edit rng)
+  simulation = simulate_text(trial.text(), :at(trial.script.end + 200), trial.block.prefix)
+  var replayed = ticking.Snapshot {}, model = ticking.start(trial)
   for now in 0..=simulation.now {
     for entry in simulation.recorder.entries {
       if entry.time != now { continue }
@@ -176,13 +162,11 @@ test "each millisecond that a network is out lies in one outage, which has the m
   seed: u64,
 ) {
   var rng = random.new(seed)
-  world = worlds.random_world(edit rng)
-  script = world.random_script(edit rng)
-  block = world.random_block(edit rng)
-  stop: Stop = :at(script.end + 200)
-  simulation = track_text(world.text() + script.text(), stop, block.prefix)
+  trial = worlds.random_trial(edit rng)
+  stop: Stop = :at(trial.script.end + 200)
+  simulation = track_text(trial.text(), stop, trial.block.prefix)
   tracker = simulation.tracker else panic("it's tracked")
-  fates = tracing.fates(world, block, script, stop)
+  fates = tracing.fates(trial, stop)
   for network, timeline in tracker.timelines {
     var has_arrived = false
     for now, fate in fates[Int(network)] {
@@ -200,14 +184,12 @@ test "nothing is put down to muted with muting off, or to converging with no mes
   seed: u64,
 ) {
   var rng = random.new(seed)
-  world = worlds.random_world(edit rng)
-  script = world.random_script(edit rng)
-  prefix = world.random_block(edit rng).prefix
-  stop = each(Stop.when_quiet, Stop.when_settled, Stop.at(rng.below(script.end + 300)))
-  simulation = track_text(world.text() + script.text(), stop, prefix)
+  trial = worlds.random_trial(edit rng)
+  stop = each(Stop.when_quiet, Stop.when_settled, Stop.at(rng.below(trial.script.end + 300)))
+  simulation = track_text(trial.text(), stop, trial.block.prefix)
   tracker = simulation.tracker else panic("it's tracked")
   for network, timeline in tracker.timelines {
-    if script.muting is none { expect timeline.time_out(:muted, simulation.now) is none }
+    if trial.script.muting is none { expect timeline.time_out(:muted, simulation.now) is none }
     if simulation.mute_count == 0 { expect tracker.cause(network) != :muted }
     if simulation.in_flight == 0 {
       expect tracker.cause(network) != :converging

@@ -191,27 +191,26 @@ test "every report notes an early end of starting up exactly when the ticking mo
   seed: u64,
 ) with scenarios {
   var rng = random.new(seed)
-  world = worlds.random_world(edit rng)
-  script = world.random_script(edit rng).with_short_mutes()
-  ending = script.end_of_starting_up() else 1
+  trial = worlds.random_trial(edit rng).with_short_mutes()
+  ending = trial.script.end_of_starting_up() else 1
   ways = [
-    script.random_stop(edit rng),
+    trial.script.random_stop(edit rng),
     ("--at {ending - 1}ms", :at(ending - 1)),
     ("--at {ending}ms", :at(ending)),
   ]
 
-  narrowing = if rng.chance(0.5) { "-n {world.numbers[0]}" } else { "" }
-  input = world.text() + script.text()
+  narrowing = if rng.chance(0.5) { "-n {trial.world.numbers[0]}" } else { "" }
+  input = trial.text()
   with_tool(() => {
     for (option, stop) in ways {
-      headings = world.blocks.map(block => ticking.run(world, block, script, stop).heading())
+      headings = trial.per_block().map(one => ticking.run(one, stop).heading())
       for command in ["show", "explain", "log"] {
         expect headings_of("{command} - {option} {narrowing}", input) == headings
       }
 
       expect headings_of("outages - {option} {narrowing}", input) == List.filled_by(
         headings.size,
-        i => headings[i] + nesting.notes(world.blocks[i].prefix, world.prefixes()),
+        i => headings[i] + nesting.notes(trial.world.blocks[i].prefix, trial.world.prefixes()),
       )
     }
   })

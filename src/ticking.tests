@@ -2,7 +2,7 @@
 // spec and NOTES.md, and calls none of the program's code.
 import ./simulation { Stop }
 import ./wording { path_words, time_words }
-import ./worlds { Block, Cue, Script, World }
+import ./worlds { Block, Cue, Script, Trial, World }
 
 // An empty path is a withdrawal, or no route.
 pub data Letter { due: Int, path: List<u32> }
@@ -71,9 +71,9 @@ pub type Model {
 }
 
 // The run at the end of its first moment.
-pub fn start(world: World, block: Block, script: Script) -> Model {
-  var model = Model { world, block, script }
-  for tie in world.ties {
+pub fn start(trial: Trial) -> Model {
+  var model = Model { world: trial.world, block: trial.block, script: trial.script }
+  for tie in trial.world.ties {
     model.channels[(tie.a, tie.b)] = Channel {}
     model.channels[(tie.b, tie.a)] = Channel {}
   }
@@ -82,8 +82,8 @@ pub fn start(world: World, block: Block, script: Script) -> Model {
   model
 }
 
-pub fn run(world: World, block: Block, script: Script, stop: Stop) -> Model {
-  var model = start(world, block, script)
+pub fn run(trial: Trial, stop: Stop) -> Model {
+  var model = start(trial)
   while not model.has_reached(stop) { model.tick() }
   model
 }

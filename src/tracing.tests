@@ -4,12 +4,13 @@ import ./nesting
 import ./simulation { Stop }
 import ./ticking { Model }
 import ./wording { time_words }
-import ./worlds { Block, Script, World }
+import ./worlds { Block, Trial, World }
 
 // For each network, at each millisecond of the run: why its traffic doesn't arrive, if it doesn't.
-pub fn fates(world: World, block: Block, script: Script, stop: Stop) -> List<List<Text?>> {
+pub fn fates(trial: Trial, stop: Stop) -> List<List<Text?>> {
+  Trial { world, block, .. } = trial
   chains = world.numbers.map(network => chains_from([network], world, block))
-  var model = ticking.start(world, block, script)
+  var model = ticking.start(trial)
   var found = List.filled(world.numbers.size, List<Text?>())
   loop {
     paths = model.paths()
@@ -115,16 +116,10 @@ fn summary_lines(networks: [u32], lost: [Stretch]) -> List<Text> {
 }
 
 // What `outages` has to print for these networks, with each run of spaces as one.
-pub fn report(
-  world: World,
-  block: Block,
-  script: Script,
-  stop: Stop,
-  networks: [u32],
-) -> List<Text> {
-  histories = fates(world, block, script, stop)
+pub fn report(trial: Trial, stop: Stop, networks: [u32]) -> List<Text> {
+  histories = fates(trial, stop)
   var lost = List<Stretch>(), rows = List<Text>()
-  for index, network in world.numbers {
+  for index, network in trial.world.numbers {
     if not networks.has(network) { continue }
     history = histories[index]
     if not history.has(none) and history[history.size - 1] is some(reason) {
@@ -137,8 +132,8 @@ pub fn report(
     }
   }
 
-  var lines = ticking.run(world, block, script, stop).heading()
-  lines.append(nesting.notes(block.prefix, world.prefixes()))
+  var lines = ticking.run(trial, stop).heading()
+  lines.append(nesting.notes(trial.block.prefix, trial.world.prefixes()))
   lines.push("")
   lines.append(summary_lines(networks, lost))
   if not rows.is_empty() { lines.push("") }

@@ -15,6 +15,28 @@ pub data Offer { from: u32, to: List<u32> }
 pub data Block { prefix: Text, owners: List<u32>, offers: List<Offer> = [] }
 pub data World { numbers: List<u32>, blocks: List<Block>, ties: List<Tie> }
 
+// What most random tests begin with: a world, a script for it, and one of its blocks to simulate.
+pub data Trial { world: World, script: Script, block: Block }
+
+pub fn random_trial(edit rng: random.Rng) -> Trial {
+  world = random_world(edit rng)
+  script = world.random_script(edit rng)
+  block = world.random_block(edit rng)
+  Trial { world, script, block }
+}
+
+// The whole scenario, with all of the world's blocks.
+pub fn Trial.text(self) -> Text { @world.text() + @script.text() }
+
+// The same trial with each of the world's blocks in turn.
+pub fn Trial.per_block(self) -> List<Trial> { @world.blocks.map(block => Trial { ..self, block }) }
+
+// The same trial, with mutes that end soon enough to be waited out a millisecond at a time.
+pub fn Trial.with_short_mutes(self) -> Trial {
+  muting = @script.muting.map(set => Muting { ..set, half_life: min(set.half_life, 100) })
+  Trial { ..self, script: Script { ..@script, muting } }
+}
+
 // A world may be in several pieces, and have rings of customers. Its blocks may overlap, and have
 // two owners each. About half of them have lists.
 pub fn random_world(edit rng: random.Rng) -> World {
@@ -71,6 +93,10 @@ pub fn Block.keeps_to_lists(self, path: [u32]) -> Bool {
 }
 
 pub fn World.random_block(self, edit rng: random.Rng) -> Block { @blocks[rng.below(@blocks.size)] }
+
+pub fn World.random_network(self, edit rng: random.Rng) -> u32 {
+  @numbers[rng.below(@numbers.size)]
+}
 
 pub fn World.prefixes(self) -> List<Text> { @blocks.map(listed => listed.prefix) }
 
@@ -157,7 +183,7 @@ fn Script.new(muting: Muting?, take cues: List<Cue>) -> Script {
   Script { muting, cues, end }
 }
 
-pub fn World.random_script(self, edit rng: random.Rng) -> Script {
+fn World.random_script(self, edit rng: random.Rng) -> Script {
   var cues = if rng.chance(0.6) { @scattered_cues(edit rng) } else { @storm_cues(edit rng) }
   if rng.chance(0.3) { cues.append(@calm_cues(edit rng)) }
   if rng.chance(0.5) { rng.shuffle(edit cues) }
@@ -232,14 +258,6 @@ pub fn Script.random_stop(self, edit rng: random.Rng) -> (Text, Stop) {
     ("--at {moment}ms", :at(moment)),
   ]
   ways[rng.below(ways.size)]
-}
-
-// The same script, with mutes that end soon enough to be waited out a millisecond at a time.
-pub fn Script.with_short_mutes(self) -> Script {
-  Script {
-    ..self,
-    muting: @muting.map(set => Muting { ..set, half_life: min(set.half_life, 100) }),
-  }
 }
 
 // The first moment after 0s at which a session goes down or comes up.
