@@ -1,7 +1,8 @@
-import addr
+// Tests of `explain`: first through the real main, and then line by line and against the models.
 import random
 import server/scenarios { run_command }
 import ./main { printed, with_tool }
+import ./runs { Run }
 import ./samples { steered, transit_lists }
 import ./settling
 import ./ticking { Model }
@@ -256,16 +257,8 @@ test "explain goes by a neighbor's latest route, after it has fallen back on a p
 }
 
 // The explanation's lines, with each run of spaces as one.
-fn explained(
-  text: Str,
-  network: u32,
-  stop: simulation.Stop = :when_quiet,
-  prefix: Str = worlds.usual_prefix,
-) -> List<Text> {
-  listed = scenario.parse(text)
-  outcome = simulation.run(listed, addr.parse_net(prefix) else panic("it's a block"), stop)
-  id = listed.find("{network}") else panic("it's listed")
-  wording.squeezed_lines(network_text(listed, outcome, id))
+fn explained(run: Run, network: u32) -> List<Text> {
+  wording.squeezed_lines(network_text(run.listed, run.outcome, runs.id_of(run.listed, network)))
 }
 
 // 1 reaches 5's block through its providers 2 and 3, and by a longer way through 4.
@@ -286,14 +279,14 @@ const diamond: Str = """
   """
 
 test "length and then number decide among providers" {
-  expect explained(diamond, 1) == [
+  expect explained(runs.of_text(diamond), 1) == [
     "1 uses 1 > 2 > 5",
     "won provider 2 2 > 5 the lowest number among the shortest usable routes from a provider",
     "lost provider 3 3 > 5 a tie, which goes to the lower number: 2 before 3",
     "lost provider 4 4 > 3 > 5 longer: 3 hops against 2",
   ]
 
-  expect explained("{diamond}at 1s drop 1 2", 1)[1..] == [
+  expect explained(runs.of_text("{diamond}at 1s drop 1 2"), 1)[1..] == [
     "won provider 3 3 > 5 the shortest usable route from a provider",
     "lost provider 4 4 > 3 > 5 longer: 3 hops against 2",
     "down provider 2 - the session is down",
@@ -302,7 +295,7 @@ test "length and then number decide among providers" {
 }
 
 test "an owner rejects its own path, and needs nobody else's" {
-  expect explained("{diamond}block {worlds.usual_prefix} at 2", 5) == [
+  expect explained(runs.of_text("{diamond}block {worlds.usual_prefix} at 2"), 5) == [
     "5 owns the block",
     "lost provider 2 2 an owner needs no route",
     "loop provider 3 3 > 5 rejected, as it already contains 5",
@@ -324,7 +317,7 @@ test "rejected paths are listed as they would rank, with the shorter first" {
     customer 4 of 5
     customer 5 of 2
     """
-  expect explained(source, 1)[1..] == [
+  expect explained(runs.of_text(source), 1)[1..] == [
     "loop peer 3 3 > 4 > 1 rejected, as it already contains 1",
     "loop peer 2 2 > 5 > 4 > 1 rejected, as it already contains 1",
     "loop provider 4 4 > 1 rejected, as it already contains 1",
@@ -332,21 +325,24 @@ test "rejected paths are listed as they would rank, with the shorter first" {
 }
 
 test "a message that's on its way is mentioned, and isn't blamed on policy" {
-  expect explained("{diamond}at 0s delay 1 2 5s", 1, :at(1000)).last_items(2)
+  expect explained(runs.of_text("{diamond}at 0s delay 1 2 5s", :at(1000)), 1).last_items(2)
     == ["none provider 2 - no offer at the moment", "an update is due at 5.01s"]
 }
 
 test "a list is the reason ahead of policy, but not if the session is down or there's no route" {
   // 4's route is from its peer 3, so its provider 6 couldn't have it in any case.
   source = "{diamond}network 6\ncustomer 4 of 6\noffer {worlds.usual_prefix} from 4 to 1\n"
-  expect explained(source, 6)[1..] == ["none customer 4 - it leaves 6 off its list for this block"]
-  expect explained(source, 6, :at(19))[1..] == ["none customer 4 - it has no route to offer"]
-  expect explained("{source}at 1s drop 4 6", 6)[1..] == ["down customer 4 - the session is down"]
+  expect explained(runs.of_text(source), 6)[1..]
+    == ["none customer 4 - it leaves 6 off its list for this block"]
+  expect explained(runs.of_text(source, :at(19)), 6)[1..]
+    == ["none customer 4 - it has no route to offer"]
+  expect explained(runs.of_text("{source}at 1s drop 4 6"), 6)[1..]
+    == ["down customer 4 - the session is down"]
 }
 
 test "being on a list doesn't get a provider a peer's route" {
   source = "{diamond}network 6\ncustomer 4 of 6\noffer {worlds.usual_prefix} from 4 to 6\n"
-  expect explained(source, 6) == [
+  expect explained(runs.of_text(source), 6) == [
     "6 has no route",
     "none customer 4 - its route is from its peer 3, so only its customers get it",
   ]
@@ -354,13 +350,15 @@ test "being on a list doesn't get a provider a peer's route" {
 
 test "a mute that outlasts the clock has no time to end" {
   script = "muting withdrawal 3000 half-life 30000y\nat 1s drop 1 2"
-  expect explained("{diamond}{script}", 1).last() == "penalty 3000, muted until the clock ends"
+  expect explained(runs.of_text("{diamond}{script}"), 1).last()
+    == "penalty 3000, muted until the clock ends"
 }
 
 test "what's said of a silent neighbor agrees with the model" (seed: u64) {
   var rng = random.new(seed)
   world = worlds.random_world(edit rng)
   block = world.random_block(edit rng)
+  run = runs.of_text(world.text(), :when_settled, block.prefix)
   paths = settling.paths(world, block)
   for network in world.numbers {
     var expected = List<Text>()
@@ -378,7 +376,7 @@ test "what's said of a silent neighbor agrees with the model" (seed: u64) {
       }
     }
 
-    lines = explained(world.text(), network, :when_settled, block.prefix)
+    lines = explained(run, network)
     expect lines.filter(line => line.starts_with("none")).sorted() == expected.sorted()
   }
 }
@@ -389,10 +387,10 @@ test "wherever a run stops, every line of its explanation is as the ticking mode
   var rng = random.new(seed)
   trial = worlds.random_trial(edit rng)
   stop = each(simulation.Stop.when_quiet, simulation.Stop.at(rng.below(trial.script.end + 100)))
+  run = runs.of_trial(trial, stop)
   model = ticking.run(trial, stop)
   for network in trial.world.numbers {
-    expect explained(trial.text(), network, stop, trial.block.prefix)
-      == expected_lines(model, network)
+    expect explained(run, network) == expected_lines(model, network)
   }
 }
 

@@ -1,7 +1,8 @@
-import addr
+// Tests of `log`: first through the real main, and then line by line and against the model.
 import random
 import server/scenarios { run_command }
 import ./main { printed, with_tool }
+import ./runs { Run }
 import ./samples { repeated_steps, transit_lists }
 import ./simulation
 import ./ticking
@@ -193,20 +194,13 @@ test "a neighbor that's left off gets no message, even when its session comes ba
   })
 }
 
-fn logged(
-  source: Str,
-  networks: [u32],
-  stop: simulation.Stop,
-  prefix: Str = worlds.usual_prefix,
-) -> List<Text> {
-  listed = scenario.parse(source)
-  block = addr.parse_net(prefix) else panic("it's a block")
-  ids = networks.map(number => listed.find("{number}") else panic("it's listed"))
-  outcome = simulation.run(listed, block, stop, ids)
-  lines = wording.squeezed_lines(text(listed, outcome.recorder.entries))
+// The log's lines, with each run of spaces as one.
+fn log_lines(run: Run) -> List<Text> {
+  entries = run.outcome.recorder.entries
+  lines = wording.squeezed_lines(text(run.listed, entries))
 
   // A run holds no event that its log leaves out.
-  expect outcome.recorder.entries.size == lines.size
+  expect entries.size == lines.size
   lines
 }
 
@@ -215,7 +209,7 @@ test "the log has just the ticking model's lines, in an order that the model all
   trial = worlds.random_trial(edit rng)
   stop = each(simulation.Stop.when_quiet, simulation.Stop.at(rng.below(trial.script.end + 300)))
   var expected = copy ticking.run(trial, stop).diary.lines
-  for line in logged(trial.text(), trial.world.numbers, stop, trial.block.prefix) {
+  for line in log_lines(runs.of_trial(trial, stop, logged: :everyone)) {
     at = expected.find_where(next => next.text == line) else panic("the model lacks `{line}`")
     found = expected.remove(at)
     expect expected[..at].filter(ahead => ahead.stage < found.stage or ahead.about == found.about)
@@ -238,9 +232,9 @@ test "a network's log is every drop and restore, and its own delays and lines" (
   var rng = random.new(seed)
   trial = worlds.random_trial(edit rng)
   network = trial.world.random_network(edit rng)
-  expected = logged(trial.text(), trial.world.numbers, :when_quiet, trial.block.prefix)
-    .filter(line => concerns(line, "{network}"))
-  expect logged(trial.text(), [network], :when_quiet, trial.block.prefix) == expected
+  whole_log = log_lines(runs.of_trial(trial, logged: :everyone))
+  expect log_lines(runs.of_trial(trial, logged: :only([network])))
+    == whole_log.filter(line => concerns(line, "{network}"))
 }
 
 test "with no delay, a router decides in each round, and after starting up each new path is a flap" {
@@ -258,7 +252,8 @@ test "with no delay, a router decides in each round, and after starting up each 
     at 0s delay 1 2 0s
     at 0s delay 2 3 0s
     """
-  expect logged(source, [3, 4], :when_quiet).filter(line => not line.contains("*")) == [
+  lines = log_lines(runs.of_text(source, logged: :only([3, 4])))
+  expect lines.filter(line => not line.contains("*")) == [
     "0s 3 is offered 1",
     "0s 3 now uses 3 > 1",
     "0s 3 is offered 2 > 1",
@@ -269,7 +264,8 @@ test "with no delay, a router decides in each round, and after starting up each 
   ]
 
   late = "{source}\nat 0s drop 1 3\nat 0s drop 1 2\nat 1s restore 1 3\nat 1s restore 1 2"
-  expect logged(late, [4], :when_quiet).filter(line => not line.contains("*")) == [
+  late_lines = log_lines(runs.of_text(late, logged: :only([4])))
+  expect late_lines.filter(line => not line.contains("*")) == [
     "1.01s 4 is offered 3 > 1",
     "1.01s 4 is offered 3 > 2 > 1",
     "1.01s 4 puts 3's penalty at 500",
@@ -293,7 +289,8 @@ test "a flap that finds the penalty at the ceiling adds nothing, and so has no l
     at 4s restore 1 2
     at 5s drop 1 2
     """
-  expect logged(source, [3], :when_quiet).filter(line => line.starts_with("12s")) == [
+  lines = log_lines(runs.of_text(source, logged: :only([3])))
+  expect lines.filter(line => line.starts_with("12s")) == [
     "12s 3 hears 2 withdraw its route",
     "12s 3 puts 2's penalty at 900",
     "12s 3 mutes 2's route",

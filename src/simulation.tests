@@ -1,17 +1,12 @@
 import random
+import ./runs
 import ./settling
 import ./ticking
 import ./tracing
-import ./worlds
+import ./worlds { Trial }
 
-fn simulate_text(
-  text: Str,
-  stop: Stop = :when_quiet,
-  prefix: Str = worlds.usual_prefix,
-) -> Simulation {
-  block = addr.parse_net(prefix) else panic("it's a block")
-  listed = scenario.parse(text)
-  run(listed, block, stop, logged: List.filled_by(listed.networks.size, i => NetworkId(i)))
+fn logged_run(trial: Trial, stop: Stop) -> Simulation {
+  runs.of_trial(trial, stop, logged: :everyone).outcome
 }
 
 // The path of each network that has one.
@@ -39,14 +34,15 @@ fn Simulation.snapshot(self) -> ticking.Snapshot {
 }
 
 test "a customer doesn't carry traffic between its two providers" {
-  simulation = simulate_text("""
+  text = """
     network 1
     network 2
     network 3
     block {worlds.usual_prefix} at 1
     customer 2 of 1
     customer 2 of 3
-    """)
+    """
+  simulation = runs.of_text(text, logged: :everyone).outcome
   expect simulation.paths().keys() == [1, 2]
   expect simulation.now == 10
 }
@@ -55,8 +51,8 @@ test "routes settle where the model says" (seed: u64) {
   var rng = random.new(seed)
   world = worlds.random_world(edit rng)
   for block in world.blocks {
-    expect simulate_text(world.text(), :when_settled, block.prefix).paths()
-      == settling.paths(world, block)
+    outcome = runs.of_text(world.text(), :when_settled, block.prefix, logged: :everyone).outcome
+    expect outcome.paths() == settling.paths(world, block)
   }
 }
 
@@ -65,7 +61,7 @@ test "after any drops and delays, routes settle as if the lost sessions had neve
 ) {
   var rng = random.new(seed)
   for trial in worlds.random_trial(edit rng).per_block() {
-    expect simulate_text(trial.text(), :when_settled, trial.block.prefix).paths()
+    expect logged_run(trial, :when_settled).paths()
       == settling.paths(settling.world_after(trial.world, trial.script), trial.block)
   }
 }
@@ -74,7 +70,7 @@ test "at no moment does a path go unpaid or use a session that was never listed"
   var rng = random.new(seed)
   trial = worlds.random_trial(edit rng)
   moment = rng.below(trial.script.end + 50)
-  for _, path in simulate_text(trial.text(), :at(moment), trial.block.prefix).paths() {
+  for _, path in logged_run(trial, :at(moment)).paths() {
     expect trial.world.pays_its_way(path) and trial.block.owners.has(path[path.size - 1])
     for i in 1..path.size { expect trial.world.neighbors(path[i]).has(path[i - 1]) }
   }
@@ -83,7 +79,7 @@ test "at no moment does a path go unpaid or use a session that was never listed"
 test "a neighbor that's left off never gets a message, a penalty or a mute" (seed: u64) {
   var rng = random.new(seed)
   for trial in worlds.random_trial(edit rng).per_block() {
-    simulation = simulate_text(trial.text(), :when_settled, trial.block.prefix)
+    simulation = logged_run(trial, :when_settled)
     for entry in simulation.recorder.entries {
       :news(network, :heard(from, _) | :penalized(from, _) | :muted(from)) =
         entry.happening else continue
@@ -96,7 +92,7 @@ test "in the middle of a script, every route and mute is as the ticking model sa
   var rng = random.new(seed)
   trial = worlds.random_trial(edit rng)
   moment = rng.below(trial.script.end + 100)
-  simulation = simulate_text(trial.text(), :at(moment), trial.block.prefix)
+  simulation = logged_run(trial, :at(moment))
   expect simulation.snapshot() == ticking.run(trial, :at(moment)).snapshot()
 }
 
@@ -105,7 +101,7 @@ test "a run stops at the model's first quiet or settled moment" (seed: u64) {
   var trial = worlds.random_trial(edit rng)
   stop = each(Stop.when_quiet, Stop.when_settled)
   if stop is :when_settled { trial = trial.with_short_mutes() }
-  simulation = simulate_text(trial.text(), stop, trial.block.prefix)
+  simulation = logged_run(trial, stop)
   model = ticking.run(trial, stop)
   expect simulation.now == model.now
   expect simulation.snapshot() == model.snapshot()
@@ -117,7 +113,7 @@ test "once a run is quiet, no route crosses a dropped session, even one that's n
   var rng = random.new(seed)
   for trial in worlds.random_trial(edit rng).per_block() {
     left = settling.world_after(trial.world, trial.script)
-    for node in simulate_text(trial.text(), :when_quiet, trial.block.prefix).nodes.items {
+    for node in logged_run(trial, :when_quiet).nodes.items {
       for neighbor in node.router.neighbors {
         :accepted(route) | :rejected(route) = neighbor.heard else continue
         path = [node.router.number] + route.hops.value
@@ -131,7 +127,7 @@ test "once a run is quiet, no route crosses a dropped session, even one that's n
 test "the journal has each change of route and each mute, at the model's millisecond" (seed: u64) {
   var rng = random.new(seed)
   trial = worlds.random_trial(edit rng)
-  simulation = simulate_text(trial.text(), :at(trial.script.end + 200), trial.block.prefix)
+  simulation = logged_run(trial, :at(trial.script.end + 200))
   var replayed = ticking.Snapshot {}, model = ticking.start(trial)
   for now in 0..=simulation.now {
     for entry in simulation.recorder.entries {
@@ -152,19 +148,13 @@ test "the journal has each change of route and each mute, at the model's millise
   }
 }
 
-fn track_text(text: Str, stop: Stop, prefix: Str) -> Simulation {
-  block = addr.parse_net(prefix) else panic("it's a block")
-  listed = scenario.parse(text)
-  run(listed, block, stop, tracked: List.filled_by(listed.networks.size, i => NetworkId(i)))
-}
-
 test "each millisecond that a network is out lies in one outage, which has the model's cause" (
   seed: u64,
 ) {
   var rng = random.new(seed)
   trial = worlds.random_trial(edit rng)
   stop: Stop = :at(trial.script.end + 200)
-  simulation = track_text(trial.text(), stop, trial.block.prefix)
+  simulation = runs.of_trial(trial, stop, tracked: :everyone).outcome
   tracker = simulation.tracker else panic("it's tracked")
   fates = tracing.fates(trial, stop)
   for network, timeline in tracker.timelines {
@@ -186,7 +176,7 @@ test "nothing is put down to muted with muting off, or to converging with no mes
   var rng = random.new(seed)
   trial = worlds.random_trial(edit rng)
   stop = each(Stop.when_quiet, Stop.when_settled, Stop.at(rng.below(trial.script.end + 300)))
-  simulation = track_text(trial.text(), stop, trial.block.prefix)
+  simulation = runs.of_trial(trial, stop, tracked: :everyone).outcome
   tracker = simulation.tracker else panic("it's tracked")
   for network, timeline in tracker.timelines {
     if trial.script.muting is none { expect timeline.time_out(:muted, simulation.now) is none }
@@ -209,8 +199,12 @@ const chain: Str = """
 
   """
 
+fn run_chain(script: Str, stop: Stop = :when_quiet) -> Simulation {
+  runs.of_text("{chain}{script}", stop, logged: :everyone).outcome
+}
+
 fn has_route(script: Str, network: u32, moment: Millis) -> Bool {
-  simulate_text("{chain}{script}", :at(moment)).paths().has(network)
+  run_chain(script, :at(moment)).paths().has(network)
 }
 
 test "a delayed withdrawal leaves a stale route until it arrives" {
@@ -227,11 +221,11 @@ test "a fast withdrawal doesn't overtake a slow advertisement" {
 test "a message is lost with its session, even if that's restored before it was due" {
   script = "at 0s delay 1 2 5s\nat 1s drop 1 2\nat 2s restore 1 2"
   expect not has_route(script, 2, 6999) and has_route(script, 2, 7000)
-  expect simulate_text("{chain}at 0s delay 1 2 5s\nat 1s drop 1 2").now == 1000
+  expect run_chain("at 0s delay 1 2 5s\nat 1s drop 1 2").now == 1000
 }
 
 test "a message that would arrive after the clock's end is a failure" {
-  expect simulate_text("{chain}at 0s delay 1 2 30000y") fails clock.OutOfTime {}
+  expect run_chain("at 0s delay 1 2 30000y") fails clock.OutOfTime {}
 }
 
 // 2 loses the route three times, and 3 hears of each loss 10ms later.
@@ -247,13 +241,13 @@ const flapping: Str = """
   """
 
 test "a run is quiet while routes are still muted, and settled when the last is back" {
-  expect simulate_text("{chain}{flapping}").paths().keys() == [1]
+  expect run_chain(flapping).paths().keys() == [1]
 
   // The penalty is 2998.845 at 5s, and takes 5703.865s to fall to 1000.
   expect not has_route(flapping, 2, 5_708_865) and has_route(flapping, 2, 5_708_866)
 
   // The route then goes up to 3, which offers it back to its customer.
-  expect simulate_text("{chain}{flapping}", :when_settled).now == 5_708_886
+  expect run_chain(flapping, :when_settled).now == 5_708_886
 }
 
 test "a flap during a mute prolongs it" {
@@ -266,7 +260,7 @@ test "with muting off, a route that flaps is back at once" {
 }
 
 test "a mute that outlasts the clock can't settle" {
-  text = "{chain}{flapping.replace("1h", "30000y")}"
-  expect simulate_text(text).now == 6010
-  expect simulate_text(text, :when_settled) fails clock.OutOfTime {}
+  script = flapping.replace("1h", "30000y")
+  expect run_chain(script).now == 6010
+  expect run_chain(script, :when_settled) fails clock.OutOfTime {}
 }
