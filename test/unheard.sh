@@ -1,37 +1,34 @@
 #!/bin/sh
-# Runs the built program, $PROGRAM, on a hub that never hears of the block. Each run takes about a
-# second, and would take minutes if its work grew with the square of the hub's neighbors.
+# Tries a hub, network 1, that never hears of the block. A run would take minutes if its work grew
+# with the square of the hub's neighbors.
 set -eu
+. "$(dirname "$0")/common.sh"
 
-n=200000
+# The hub has N neighbors in this role. LINES say how it's joined to farm, which has the block, or
+# to farm's peer elm. Any further arguments are options.
+try_unheard() (
+  n=$1 role=$2 lines=$3
+  echo "trying an unheard block: $*" >&2
+  shift 3
+  {
+    printf 'network 1 hub\nnetwork 2 farm\nnetwork 3 elm\npeer farm with elm\n'
+    owners 2 2
+    neighbors $role 4 $((n + 3))
+    printf '%b\n' "$lines"
+  } > unheard
 
-# Runs a command on the hub, with these further lines and options.
-run() {
-  printf '%b\n' "$lines" | cat star - | timeout 20 "$PROGRAM" "$1" - $options > out || {
-    echo "routes $1 $options, on '$relationship' and '$lines': failed, or took over 20 s" >&2
-    exit 1
-  }
-}
+  run explain unheard "$@"
+  grep -A 1 '^[0-9]* has no route' out > routeless
+  mv routeless out
+  expect_lines $n ' hub  -  it has no route to offer'
+  run show unheard "$@"
+  expect_lines $((n + 1)) 'no route'
+)
 
-check() {
-  lines=$1
-  options=${2-}
-  run explain
-  [ "$(grep -A 1 '^[0-9]* has no route' out | grep -c ' hub  -  it has no route to offer')" = $n ]
-  run show
-  [ "$(grep -c 'no route' out)" = $((n + 1)) ]
-}
-
-for relationship in 'customer %d of hub' 'peer %d with hub' 'customer hub of %d'; do
-  awk -v n=$n -v relationship="$relationship" 'BEGIN {
-    print "network 1 hub\nnetwork 2 farm\nnetwork 3 elm\nblock 192.0.2.0/24 at farm"
-    print "peer farm with elm"
-    for (i = 4; i < n + 4; i++) printf "network %d\n" relationship "\n", i, i
-  }' > star
-
-  # The block is kept from the hub by a list, by the policy, by --at, and by having no way there.
-  check 'customer farm of hub\noffer 192.0.2.0/24 from farm to elm'
-  check 'peer elm with hub'
-  check 'customer hub of elm' '--at 15ms'
-  check ''
+# The block is kept from the hub by a list, by the policy, by --at, and by having no way there.
+for role in customer peer provider; do
+  try_unheard 200000 $role 'customer farm of hub\noffer 192.0.2.0/24 from farm to elm'
+  try_unheard 200000 $role 'peer elm with hub'
+  try_unheard 200000 $role 'customer hub of elm' --at 15ms
+  try_unheard 200000 $role ''
 done
