@@ -44,8 +44,13 @@ pub fn Recorder.record_step(
 }
 
 pub fn Recorder.record_news(edit self, now: Millis, network: NetworkId, take news: News) {
+  if @logged.has(network) { @push_news(now, network, news) }
+}
+
+// Records what has just been heard from this neighbor. The route is copied only if it's kept.
+pub fn Recorder.record_message(edit self, now: Millis, network: NetworkId, sender: Neighbor) {
   if @logged.has(network) {
-    @entries.push(Entry { time: now, happening: :news(network, news) })
+    @push_news(now, network, :heard(sender.number, sender.heard))
   }
 }
 
@@ -68,5 +73,9 @@ pub fn Recorder.record_choice(edit self, now: Millis, network: NetworkId, choose
   route = chooser.route_for(chooser.choose(now))
   if route == recorded { return }
   recorded = route
-  @entries.push(Entry { time: now, happening: :news(network, :chose(route)) })
+  @push_news(now, network, :chose(route))
+}
+
+fn Recorder.push_news(edit self, now: Millis, network: NetworkId, take news: News) {
+  @entries.push(Entry { time: now, happening: :news(network, news) })
 }

@@ -474,7 +474,7 @@ fn Simulation.deliver(edit self, end: End) {
   edit node = @nodes[end.network]
   node.router.receive(end.neighbor, message.route, @now, @is_starting_up)
   sender = node.router.neighbors[end.neighbor]
-  @recorder.record_news(@now, end.network, :heard(sender.number, sender.heard))
+  @recorder.record_message(@now, end.network, sender)
   @recorder.record_penalty(@now, end.network, sender, flaps)
   node.links[end.neighbor].inbox.pop_front()
   @in_flight -= 1
